@@ -1,4 +1,4 @@
-import ./records { Outcome }
+import ./records { CheckState }
 
 fn action(outcome: Outcome = :ok) -> ActionRecord {
   ActionRecord { started_at: 1s, ended_at: 3s, outcome }
@@ -7,7 +7,7 @@ fn action(outcome: Outcome = :ok) -> ActionRecord {
 fn after_endings(endings: [Ending]) -> Ledger {
   var ledger = Ledger.new(["drain", "restart"])
   for ending in endings {
-    ledger.open_attempt(action())
+    _ = ledger.open_attempt(action(), [])
     expect ledger.end_attempt(ending, 4s)
   }
 
@@ -36,8 +36,82 @@ test "every attempt is kept with its ending" {
 
 test "a step whose action failed can't be completed" {
   var ledger = Ledger.new(["drain"])
-  ledger.open_attempt(action(:failed("no such node")))
+  _ = ledger.open_attempt(action(:failed("no such node")), [])
   expect not ledger.end_attempt(:completed, 4s)
   expect ledger.ended.is_empty()
   expect ledger.end_attempt(:retried, 5s)
+}
+
+const two_checks: List<Registered> = [
+  Registered { name: "queue is empty", delay: 10s },
+  Registered { name: "port answers", delay: 0s },
+]
+
+const queue = CheckId { attempt: 0, index: 0 }
+const port_check = CheckId { attempt: 0, index: 1 }
+
+fn with_two_checks(outcome: Outcome = :ok) -> Ledger {
+  var ledger = Ledger.new(["drain"])
+  expect ledger.open_attempt(action(outcome), two_checks) == 0
+  ledger
+}
+
+fn Ledger.ended_states(self) -> List<List<CheckState>> {
+  @ended.map(attempt => attempt.record.checks.map(check => check.state))
+}
+
+test "a check may start once, when its own delay has passed since the action's end" {
+  var ledger = with_two_checks()
+  expect ledger.start_check(port_check, 2s) == :too_early(1s)
+  expect ledger.start_check(port_check, 3s) == :granted
+  expect ledger.start_check(queue, 13s - 1us) == :too_early(1us)
+  expect ledger.start_check(queue, 13s) == :granted
+  expect ledger.start_check(queue, 14s) == :refused
+}
+
+test "a delay that runs past the end of time isn't cut short" {
+  var ledger = Ledger.new(["drain"])
+  _ = ledger.open_attempt(action(), [Registered { name: "never", delay: forever }])
+  expect ledger.start_check(queue, forever) == :too_early(3s)
+}
+
+test "a failed action's checks never start" {
+  var ledger = with_two_checks(:failed("no such node"))
+  expect ledger.start_check(port_check, 1h) == :refused
+}
+
+test "a step can be completed only when its last check has passed" {
+  var ledger = with_two_checks()
+  for id in [port_check, queue] {
+    expect not ledger.end_attempt(:completed, 20s)
+    expect ledger.start_check(id, 20s) == :granted
+    expect not ledger.end_attempt(:completed, 20s)
+    ledger.finish_check(id, :ok, 20s)
+  }
+
+  expect ledger.end_attempt(:completed, 20s)
+}
+
+test "a failed check stays failed, and one that never started can't pass" {
+  var ledger = with_two_checks()
+  ledger.finish_check(queue, :ok, 20s)
+  expect ledger.start_check(port_check, 20s) == :granted
+  ledger.finish_check(port_check, :failed("refused"), 21s)
+  ledger.finish_check(port_check, :ok, 22s)
+  expect not ledger.end_attempt(:completed, 23s)
+  expect ledger.end_attempt(:aborted, 23s)
+  expect ledger.ended_states() == [[:never_ran, :failed("refused")]]
+}
+
+test "an earlier attempt's checks can't start, or pass in place of the new attempt's" {
+  var ledger = with_two_checks()
+  expect ledger.start_check(port_check, 3s) == :granted
+  expect ledger.end_attempt(:retried, 4s)
+  expect ledger.open_attempt(action(), two_checks) == 1
+  expect ledger.start_check(CheckId { attempt: 1, index: 1 }, 5s) == :granted
+
+  expect ledger.start_check(queue, 1h) == :refused
+  ledger.finish_check(port_check, :ok, 1h)
+  expect ledger.end_attempt(:aborted, 1h)
+  expect ledger.ended_states() == [[:never_ran, :discarded], [:never_ran, :discarded]]
 }

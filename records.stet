@@ -4,6 +4,9 @@
 // so setting the wall clock can't shorten a settling delay.
 pub type Elapsed = Duration where it >= 0s
 
+// How long after its step's action a check waits.
+pub type Delay = Duration where it >= 0s
+
 // Why a step was skipped.
 pub type Reason = Text where not it.is_blank(), "can't be blank"
 
@@ -15,7 +18,42 @@ pub data ActionRecord { started_at: Elapsed, ended_at: Elapsed, outcome: Outcome
 // Which attempt this is. Steps count from 0, as in a list, and each step's attempts count from 1.
 pub data Position { step_index: Size, number: Int }
 
-pub data AttemptRecord { step: Text, position: Position, action: ActionRecord }
+pub type CheckState =
+  | waiting
+  | running
+  | passed
+  | failed(Text)
+  | never_ran  // Its action failed, or its attempt ended first.
+  | discarded  // Its attempt ended while it was running.
+
+pub data CheckRecord {
+  name: Text,
+  delay: Delay,
+  earliest: Elapsed,
+  state: CheckState,
+  started_at: Elapsed? = none,
+  finished_at: Elapsed? = none,
+}
+
+pub data AttemptRecord {
+  step: Text,
+  position: Position,
+  action: ActionRecord,
+  checks: List<CheckRecord>,
+}
+
+// An attempt has failed as soon as its action or any of its checks has.
+pub type Status = pending | passed | failed
+
+pub fn AttemptRecord.status(self) -> Status {
+  if @action.outcome is not :ok or @checks.any(check => check.state is :failed(_)) {
+    :failed
+  } else if @checks.all(check => check.state is :passed) {
+    :passed
+  } else {
+    :pending
+  }
+}
 
 pub type Ending = completed | retried | skipped(Reason) | aborted
 

@@ -2,7 +2,8 @@
 // the time, and runs nothing itself.
 
 import ./records {
-  ActionRecord, AttemptRecord, CheckRecord, Delay, Elapsed, EndedAttempt, Ending, Outcome, Position,
+  Conclusion, Report, ActionRecord, AttemptRecord, CheckRecord, Delay, Elapsed, EndedAttempt,
+  Ending, Outcome, Position,
 }
 
 pub data Registered { name: Text, delay: Delay }
@@ -14,21 +15,17 @@ pub data CheckId { attempt: Size, index: Size }
 pub type Permission = granted | too_early(Duration) | refused
 
 pub type Ledger {
-  pub readonly steps: List<Text>,
   pub readonly ended: List<EndedAttempt> = [],
   pub readonly open: AttemptRecord? = none,
 }
 
-pub fn Ledger.new(take steps: List<Text>) -> Ledger { Ledger { steps } }
+pub fn Ledger.new() -> Ledger { Ledger {} }
 
-// The attempt that follows those that have ended, or none if the runbook is over.
+// The attempt that follows those that have ended, or none after an abort. It may be past the
+// runbook's last step.
 pub fn Ledger.next_position(self) -> Position? {
-  next = match @ended.last() {
-    none => Position { step_index: 0, number: 1 }
-    some(last) => try position_after(last.record.position, last.ending)
-  }
-
-  if next.step_index < @steps.size { next } else { none }
+  last = @ended.last() else return Position { step_index: 0, number: 1 }
+  position_after(last.record.position, last.ending)
 }
 
 fn position_after(position: Position, ending: Ending) -> Position? {
@@ -40,12 +37,17 @@ fn position_after(position: Position, ending: Ending) -> Position? {
 }
 
 // Opens the next attempt, whose action has just ended, and returns its id.
-pub fn Ledger.open_attempt(edit self, take action: ActionRecord, registered: [Registered]) -> Size {
+pub fn Ledger.open_attempt(
+  edit self,
+  take step: Text,
+  take action: ActionRecord,
+  registered: [Registered],
+) -> Size {
   require @open is none
 
-  position = @next_position() else panic("the runbook is over")
+  position = @next_position() else panic("the runbook was aborted")
   checks = registered.map(check => schedule(check, action))
-  @open = AttemptRecord { step: @steps[position.step_index], position, action, checks }
+  @open = AttemptRecord { step, position, action, checks }
   @ended.size
 }
 
@@ -104,5 +106,30 @@ fn cut_off(check: CheckRecord) -> CheckRecord {
     :waiting => CheckRecord { ..check, state: :never_ran }
     :running => CheckRecord { ..check, state: :discarded }
     :passed | :failed(_) | :never_ran | :discarded => check
+  }
+}
+
+pub fn Ledger.open_record(self) -> AttemptRecord { @open else panic("no attempt is open") }
+
+pub fn Ledger.report(self, steps: [Text], started_at: Moment) -> Report {
+  require @open is none
+
+  reached = if @ended.last() is some(last) { last.record.position.step_index + 1 } else { 0 }
+  Report {
+    started_at,
+    conclusion: @conclusion(steps.size),
+    attempts: @ended,
+    not_reached: steps[reached..],
+  }
+}
+
+fn Ledger.conclusion(self, step_count: Size) -> Conclusion {
+  next = @next_position() else return :aborted
+  if next.step_index < step_count {
+    :interrupted
+  } else if @ended.any(attempt => attempt.ending is :skipped(_)) {
+    :finished_with_skips
+  } else {
+    :completed
   }
 }

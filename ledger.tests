@@ -5,9 +5,9 @@ fn action(outcome: Outcome = :ok) -> ActionRecord {
 }
 
 fn after_endings(endings: [Ending]) -> Ledger {
-  var ledger = Ledger.new(["drain", "restart"])
+  var ledger = Ledger.new()
   for ending in endings {
-    _ = ledger.open_attempt(action(), [])
+    _ = ledger.open_attempt("drain", action(), [])
     expect ledger.end_attempt(ending, 4s)
   }
 
@@ -22,21 +22,35 @@ test "a retry repeats a step, and completing or skipping it moves on" {
   expect after_endings([:retried, ending]).next_position() == Position { step_index: 1, number: 1 }
 }
 
-test "nothing follows the last step, or an abort" {
-  expect after_endings([:completed, :completed]).next_position() is none
-  expect after_endings([:aborted]).next_position() is none
-  expect Ledger.new([]).next_position() is none
+fn report_of(endings: [Ending]) -> Report {
+  after_endings(endings).report(["drain", "restart"], Moment.epoch())
 }
 
+test "nothing follows an abort" { expect after_endings([:aborted]).next_position() is none }
+
 test "every attempt is kept with its ending" {
-  ledger = after_endings([:retried, :completed, :aborted])
-  expect ledger.ended.map(attempt => attempt.record.step) == ["drain", "drain", "restart"]
-  expect ledger.ended.map(attempt => attempt.ending) == [:retried, :completed, :aborted]
+  attempts = report_of([:retried, :completed, :aborted]).attempts
+  expect attempts.map(attempt => attempt.record.position.step_index) == [0, 0, 1]
+  expect attempts.map(attempt => attempt.ending) == [:retried, :completed, :aborted]
+}
+
+test "a report says that a runbook completed only if every step did" {
+  expect report_of([:retried, :completed, :completed]).conclusion == :completed
+  expect report_of([:skipped("done by hand"), :completed]).conclusion == :finished_with_skips
+  expect report_of([:completed, :aborted]).conclusion == :aborted
+  expect report_of([:completed, :retried]).conclusion == :interrupted
+  expect report_of([:completed]).conclusion == :interrupted
+}
+
+test "a report names the steps that were never attempted" {
+  expect report_of([]).not_reached == ["drain", "restart"]
+  expect report_of([:aborted]).not_reached == ["restart"]
+  expect report_of([:completed, :aborted]).not_reached.is_empty()
 }
 
 test "a step whose action failed can't be completed" {
-  var ledger = Ledger.new(["drain"])
-  _ = ledger.open_attempt(action(:failed("no such node")), [])
+  var ledger = Ledger.new()
+  _ = ledger.open_attempt("drain", action(:failed("no such node")), [])
   expect not ledger.end_attempt(:completed, 4s)
   expect ledger.ended.is_empty()
   expect ledger.end_attempt(:retried, 5s)
@@ -51,8 +65,8 @@ const queue = CheckId { attempt: 0, index: 0 }
 const port_check = CheckId { attempt: 0, index: 1 }
 
 fn with_two_checks(outcome: Outcome = :ok) -> Ledger {
-  var ledger = Ledger.new(["drain"])
-  expect ledger.open_attempt(action(outcome), two_checks) == 0
+  var ledger = Ledger.new()
+  expect ledger.open_attempt("drain", action(outcome), two_checks) == 0
   ledger
 }
 
@@ -70,8 +84,8 @@ test "a check may start once, when its own delay has passed since the action's e
 }
 
 test "a delay that runs past the end of time isn't cut short" {
-  var ledger = Ledger.new(["drain"])
-  _ = ledger.open_attempt(action(), [Registered { name: "never", delay: forever }])
+  var ledger = Ledger.new()
+  _ = ledger.open_attempt("drain", action(), [Registered { name: "never", delay: forever }])
   expect ledger.start_check(queue, forever) == :too_early(3s)
 }
 
@@ -107,7 +121,7 @@ test "an earlier attempt's checks can't start, or pass in place of the new attem
   var ledger = with_two_checks()
   expect ledger.start_check(port_check, 3s) == :granted
   expect ledger.end_attempt(:retried, 4s)
-  expect ledger.open_attempt(action(), two_checks) == 1
+  expect ledger.open_attempt("drain", action(), two_checks) == 1
   expect ledger.start_check(CheckId { attempt: 1, index: 1 }, 5s) == :granted
 
   expect ledger.start_check(queue, 1h) == :refused

@@ -58,3 +58,17 @@ pub fn AttemptRecord.status(self) -> Status {
 pub type Ending = completed | retried | skipped(Reason) | aborted
 
 pub data EndedAttempt { record: AttemptRecord, ending: Ending, ended_at: Elapsed }
+
+pub type Conclusion =
+  | completed            // Every step was completed.
+  | finished_with_skips  // Every step was completed or skipped, and some were skipped.
+  | aborted
+  | interrupted  // The runbook was canceled before its next attempt could start.
+
+// `not_reached` names the steps that were never attempted.
+pub data Report {
+  started_at: Moment,
+  conclusion: Conclusion,
+  attempts: List<EndedAttempt>,
+  not_reached: List<Text>,
+}

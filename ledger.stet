@@ -3,7 +3,7 @@
 
 import ./records {
   Conclusion, Report, ActionRecord, AttemptRecord, CheckRecord, Delay, Elapsed, EndedAttempt,
-  Ending, Outcome, Position,
+  Ending, Outcome, Position, Status,
 }
 
 pub data Registered { name: Text, delay: Delay }
@@ -110,6 +110,8 @@ fn cut_off(check: CheckRecord) -> CheckRecord {
 }
 
 pub fn Ledger.open_record(self) -> AttemptRecord { @open else panic("no attempt is open") }
+
+pub fn Ledger.open_status(self) -> Status { (@open else panic("no attempt is open")).status() }
 
 pub fn Ledger.report(self, steps: [Text], started_at: Moment) -> Report {
   require @open is none

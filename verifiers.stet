@@ -7,7 +7,7 @@ pub module
 
 import runs
 import tasks
-import ./ledger { Ledger }
+import ./ledger { CheckId, Ledger, Registered }
 import ./records
 
 pub type ActionRecord = records.ActionRecord
@@ -25,11 +25,30 @@ pub type Reason = records.Reason
 pub type Report = records.Report
 pub type Status = records.Status
 
-// The action is called once for each attempt.
-pub data Step { name: Text, action: later fn() -> Outcome }
+// The action is called once for each attempt, and registers that attempt's checks.
+pub data Step { name: Text, action: later fn(edit Checks) -> Outcome }
+
+// The checks that an action has registered.
+pub type Checks { list: List<Check> }
+
+type Check { name: Text, delay: Delay, probe: later fn() -> Outcome }
+
+// Registers a check. It runs once, in a task of its own, `after` this long from the action's end.
+pub fn Checks.add(edit self, take name: Text, after: Delay, take probe: later fn() -> Outcome) {
+  @list.push(Check { name, delay: after, probe })
+}
 
 // Each call of `run` has a ledger of its own.
-shared port Journal = Ledger { next_position, open_attempt, open_record, end_attempt, report }
+shared port Journal = Ledger {
+  next_position,
+  open_attempt,
+  open_record,
+  open_status,
+  start_check,
+  finish_check,
+  end_attempt,
+  report,
+}
 
 // Runs the steps in order, and calls `operate` with each attempt once its action has ended.
 //
@@ -51,15 +70,43 @@ pub fn run(steps: scope fn() -> List<Step>, operate: scope fn(take Attempt)) -> 
 }
 
 fn begin_attempt(step: Step, origin: MonotonicTime) -> Attempt {
+  var checks = Checks { list: [] }
   started_at = since(origin)
-  outcome = step.action()
+  outcome = step.action(edit checks)
   action = ActionRecord { started_at, ended_at: since(origin), outcome }
-  _ = Journal.open_attempt(step.name, action, [])
+
+  registered = checks.list.map(check => Registered { name: check.name, delay: check.delay })
+  attempt = Journal.open_attempt(step.name, action, registered)
+
+  check_finished = tasks.Notify.new()
+  var check_runs = List<runs.Run>()
+  for index, check in checks.list {
+    id = CheckId { attempt, index }
+    check_runs.push(runs.start(() => verify(check, id, origin), _ => check_finished.wake_all()))
+  }
 
   Attempt {
-    read: () => Journal.open_record(),
+    read_record: () => Journal.open_record(),
+    read_status: () => Journal.open_status(),
     end: ending => Journal.end_attempt(ending, since(origin)),
+    check_finished,
+    check_runs,
   }
+}
+
+// Waits until the ledger lets a check run, and runs it. Nothing waits between the ledger's answer
+// and the check's start, so the attempt can't end in between.
+fn verify(check: Check, id: CheckId, origin: MonotonicTime) {
+  loop {
+    match Journal.start_check(id, since(origin)) {
+      :granted => break
+      :too_early(left) => if tasks.sleep(left) is not :woke { return }
+      :refused => return
+    }
+  }
+
+  outcome = check.probe()
+  Journal.finish_check(id, outcome, since(origin))
 }
 
 fn since(origin: MonotonicTime) -> Elapsed { Clock.monotonic() - origin }
@@ -69,35 +116,49 @@ fn since(origin: MonotonicTime) -> Elapsed { Clock.monotonic() - origin }
 // The operator's code is written outside `run`'s `with`, so it can't reach the Journal. These
 // functions were written inside, and can.
 pub unique type Attempt {
-  read: later nonblocking fn() -> AttemptRecord,
+  read_record: later nonblocking fn() -> AttemptRecord,
+  read_status: later nonblocking fn() -> Status,
   end: later nonblocking fn(Ending) -> Bool,
+  check_finished: tasks.Notify,
+  check_runs: List<runs.Run>,
 } must finish
 
 // If a step can't be completed, its attempt comes back, and still has to be ended.
 pub type Completion = completed | refused(Attempt)
 
 // A copy of the attempt's record, as it stands now.
-pub fn Attempt.record(self) -> AttemptRecord { @read() }
+pub fn Attempt.record(self) -> AttemptRecord { @read_record() }
+
+// Waits until every check has passed, or one has failed. Returns `:pending` if the time runs out
+// first, or the task is canceled. The checks go on either way.
+pub fn Attempt.wait(self, timeout: Duration = forever) -> Status uses tasks {
+  _ = @check_finished.wait_until(timeout, () => @read_status() is not :pending)
+  @read_status()
+}
 
 // Completes the step, if its action succeeded and every check has passed. It doesn't wait.
-pub fn Attempt.complete(take self) -> Completion {
+pub fn Attempt.complete(take self) -> Completion uses tasks {
   if not @end(:completed) { return :refused(self) }
   @release()
   :completed
 }
 
 // Ends this attempt, so that the step starts again from its action.
-pub fn Attempt.retry(take self) { @give_up(:retried) }
+pub fn Attempt.retry(take self) uses tasks { @give_up(:retried) }
 
 // Ends this attempt, so that the runbook moves on without it.
-pub fn Attempt.skip(take self, take reason: Reason) { @give_up(:skipped(reason)) }
+pub fn Attempt.skip(take self, take reason: Reason) uses tasks { @give_up(:skipped(reason)) }
 
 // Ends this attempt and the runbook.
-pub fn Attempt.abort(take self) { @give_up(:aborted) }
+pub fn Attempt.abort(take self) uses tasks { @give_up(:aborted) }
 
 fn Attempt.give_up(take self, ending: Ending) {
   if not @end(ending) { panic("only completing an attempt can be refused") }
   @release()
 }
 
-fn Attempt.release(take self) { Attempt { .. } = take self }
+// The ledger already refuses an ended attempt's checks. This cancels their waits too.
+fn Attempt.release(take self) {
+  Attempt { check_runs, .. } = take self
+  for check_run in check_runs { check_run.stop() }
+}

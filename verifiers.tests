@@ -14,7 +14,7 @@ with Site = Diary {}
 fn plain_step(name: Str, outcome: Outcome = :ok) -> Step {
   Step {
     name,
-    action: () => {
+    action: _ => {
       Site.note(name)
       _ = tasks.sleep(2s)
       outcome
@@ -25,6 +25,7 @@ fn plain_step(name: Str, outcome: Outcome = :ok) -> Step {
 fn three_steps() -> List<Step> { ["drain", "restart", "switch"].map(name => plain_step(name)) }
 
 fn complete_or_abort(take attempt: Attempt) {
+  _ = attempt.wait()
   if attempt.complete() is :refused(unverified) { unverified.abort() }
 }
 
@@ -74,3 +75,138 @@ test "a runbook with no steps completes" {
 }
 
 test "a blank text isn't a reason" { expect Reason.of(each("", " \n")) is none }
+
+data Probe { name: Text, delay: Delay, takes: Duration = 0s, outcome: Outcome = :ok }
+
+// The action takes 2 s. A probe gives its outcome even if it's canceled, as careless code would.
+fn checked_step(probes: [Probe], outcome: Outcome = :ok) -> Step {
+  Step {
+    name: "drain",
+    action: checks => {
+      for probe in probes {
+        checks.add(probe.name, after: probe.delay, () => {
+          Site.note(probe.name)
+          _ = tasks.sleep(probe.takes)
+          probe.outcome
+        })
+      }
+
+      _ = tasks.sleep(2s)
+      outcome
+    },
+  }
+}
+
+fn states(report: Report) -> List<List<CheckState>> {
+  report.attempts.map(attempt => attempt.record.checks.map(check => check.state))
+}
+
+test "each check waits its own delay from the action's end, and not for the others" {
+  sim.set_max_delay(0ms)
+  probes = [Probe { name: "late", delay: 30s }, Probe { name: "slow", delay: 5s, takes: 1m }]
+  report = run(() => [checked_step(probes)], complete_or_abort)
+
+  expect Site.lines() == ["slow", "late"]
+  expect endings(report) == [:completed] and report.attempts[0].ended_at == 67s
+  expect report.attempts[0].record.checks == [
+    CheckRecord {
+      name: "late",
+      delay: 30s,
+      earliest: 32s,
+      state: :passed,
+      started_at: 32s,
+      finished_at: 32s,
+    },
+    CheckRecord {
+      name: "slow",
+      delay: 5s,
+      earliest: 7s,
+      state: :passed,
+      started_at: 7s,
+      finished_at: 67s,
+    },
+  ]
+}
+
+test "a step can't be completed early, and can be once its checks have passed" {
+  report = run(
+    () => [checked_step([Probe { name: "empty", delay: 30s }])],
+    attempt => {
+      expect attempt.wait(10s) == :pending
+      if attempt.complete() is :refused(early) { complete_or_abort(early) }
+    },
+  )
+
+  expect endings(report) == [:completed] and states(report) == [[:passed]]
+}
+
+test "the operator hears of a failure at once" {
+  sim.set_max_delay(0ms)
+  probes = [
+    Probe { name: "port", delay: 1s, outcome: :failed("refused") },
+    Probe { name: "replica", delay: 1h },
+  ]
+
+  report = run(() => [checked_step(probes)], complete_or_abort)
+  expect endings(report) == [:aborted] and report.attempts[0].ended_at == 3s
+  expect states(report) == [[:failed("refused"), :never_ran]] and Site.lines() == ["port"]
+}
+
+test "a failed action's checks never run" {
+  probes = [Probe { name: "port", delay: 0s }]
+  report = run(
+    () => [checked_step(probes, :failed("no such node"))],
+    attempt => {
+      expect attempt.wait() == :failed
+      _ = tasks.sleep(1h)
+      complete_or_abort(attempt)
+    },
+  )
+
+  expect endings(report) == [:aborted] and states(report) == [[:never_ran]]
+  expect Site.lines().is_empty()
+}
+
+fn retry_once_after_10s(take attempt: Attempt) {
+  if attempt.record().position.number > 1 {
+    complete_or_abort(attempt)
+  } else {
+    expect attempt.wait(10s) == :pending
+    attempt.retry()
+  }
+}
+
+test "a retry drops a waiting check, and discards a running one's result" {
+  probes = [Probe { name: "running", delay: 0s, takes: 1m }, Probe { name: "waiting", delay: 11s }]
+  report = run(() => [checked_step(probes)], retry_once_after_10s)
+
+  expect Site.lines() == ["running", "running", "waiting"]
+  expect states(report) == [[:discarded, :never_ran], [:passed, :passed]]
+}
+
+test "a check that ignores its cancel can't answer for the next attempt" {
+  sim.set_max_delay(0ms)
+  report = run(
+    () => [
+      Step {
+        name: "restart",
+        action: checks => {
+          is_first = Site.lines().is_empty()
+          Site.note("restart")
+          checks.add("port", after: 0s, () => {
+            _ = tasks.uncanceled(1h, () => tasks.sleep(1m))
+            Site.note("answered")
+            if is_first { :ok } else { :failed("refused") }
+          })
+
+          :ok
+        },
+      },
+    ],
+    retry_once_after_10s,
+  )
+
+  expect Site.lines() == ["restart", "restart", "answered", "answered"]
+  expect states(report) == [[:discarded], [:failed("refused")]]
+  expect endings(report) == [:retried, :aborted] and report.attempts[1].ended_at == 70s
+}

@@ -34,6 +34,7 @@ pub type Checks { list: List<Check> }
 type Check { name: Text, delay: Delay, probe: later fn() -> Outcome }
 
 // Registers a check. It runs once, in a task of its own, `after` this long from the action's end.
+// If it panics, it has failed, and the runbook goes on.
 pub fn Checks.add(edit self, take name: Text, after: Delay, take probe: later fn() -> Outcome) {
   @list.push(Check { name, delay: after, probe })
 }
@@ -82,7 +83,18 @@ fn begin_attempt(step: Step, origin: MonotonicTime) -> Attempt {
   var check_runs = List<runs.Run>()
   for index, check in checks.list {
     id = CheckId { attempt, index }
-    check_runs.push(runs.start(() => verify(check, id, origin), _ => check_finished.wake_all()))
+    check_run = runs.start(
+      () => verify(check, id, origin),
+      ending => {
+        if ending is :panicked {
+          Journal.finish_check(id, :failed("it panicked"), since(origin))
+        }
+
+        check_finished.wake_all()
+      },
+    )
+
+    check_runs.push(check_run)
   }
 
   Attempt {
@@ -97,10 +109,14 @@ fn begin_attempt(step: Step, origin: MonotonicTime) -> Attempt {
 // Waits until the ledger lets a check run, and runs it. Nothing waits between the ledger's answer
 // and the check's start, so the attempt can't end in between.
 fn verify(check: Check, id: CheckId, origin: MonotonicTime) {
+  // Even a check with no delay sleeps once, since a panic before a run's first wait would take the
+  // whole runbook with it.
+  var pause = 0s
   loop {
+    if tasks.sleep(pause) is not :woke { return }
     match Journal.start_check(id, since(origin)) {
       :granted => break
-      :too_early(left) => if tasks.sleep(left) is not :woke { return }
+      :too_early(left) => pause = left
       :refused => return
     }
   }

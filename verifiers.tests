@@ -210,3 +210,27 @@ test "a check that ignores its cancel can't answer for the next attempt" {
   expect states(report) == [[:discarded], [:failed("refused")]]
   expect endings(report) == [:retried, :aborted] and report.attempts[1].ended_at == 70s
 }
+
+test "a check that panics has failed, and the others go on" {
+  sim.allow_panics(1)
+  delay = each(0s, 5s)
+  report = run(
+    () => [
+      Step {
+        name: "restart",
+        action: checks => {
+          checks.add("broken", after: delay, () => panic("a bug in the check"))
+          checks.add("sound", after: 10s, () => :ok)
+          :ok
+        },
+      },
+    ],
+    attempt => {
+      expect attempt.wait() == :failed
+      _ = tasks.sleep(1m)
+      complete_or_abort(attempt)
+    },
+  )
+
+  expect states(report) == [[:failed("it panicked"), :passed]] and endings(report) == [:aborted]
+}

@@ -51,7 +51,8 @@ shared port Journal = Ledger {
   report,
 }
 
-// Runs the steps in order, and calls `operate` with each attempt once its action has ended.
+// Runs the steps in order, and calls `operate` with each attempt once its action has ended. If
+// the task is canceled, the operator still ends the open attempt, and no other one starts.
 //
 // `steps` is a function because actions and checks can only be written inside this call.
 pub fn run(steps: scope fn() -> List<Step>, operate: scope fn(take Attempt)) -> Report
@@ -62,6 +63,7 @@ pub fn run(steps: scope fn() -> List<Step>, operate: scope fn(take Attempt)) -> 
     runs.scope(() => {
       runbook = steps()
       while Journal.next_position() is some(next) and runbook.get(next.step_index) is some(step) {
+        if tasks.is_canceled() { break }
         operate(begin_attempt(step, origin))
       }
 
@@ -73,7 +75,7 @@ pub fn run(steps: scope fn() -> List<Step>, operate: scope fn(take Attempt)) -> 
 fn begin_attempt(step: Step, origin: MonotonicTime) -> Attempt {
   var checks = Checks { list: [] }
   started_at = since(origin)
-  outcome = step.action(edit checks)
+  outcome = perform(step, edit checks)
   action = ActionRecord { started_at, ended_at: since(origin), outcome }
 
   registered = checks.list.map(check => Registered { name: check.name, delay: check.delay })
@@ -103,6 +105,15 @@ fn begin_attempt(step: Step, origin: MonotonicTime) -> Attempt {
     end: ending => Journal.end_attempt(ending, since(origin)),
     check_finished,
     check_runs,
+  }
+}
+
+// An action whose waits were canceled may say `:ok` with its work half done.
+fn perform(step: Step, edit checks: Checks) -> Outcome {
+  match tasks.within(forever, () => step.action(edit checks)) {
+    :whole(outcome) => outcome
+    :cut_short(:ok) => :failed("it was canceled")
+    :cut_short(failure) => failure
   }
 }
 
@@ -145,11 +156,19 @@ pub type Completion = completed | refused(Attempt)
 // A copy of the attempt's record, as it stands now.
 pub fn Attempt.record(self) -> AttemptRecord { @read_record() }
 
-// Waits until every check has passed, or one has failed. Returns `:pending` if the time runs out
-// first, or the task is canceled. The checks go on either way.
-pub fn Attempt.wait(self, timeout: Duration = forever) -> Status uses tasks {
+// `pending` means that the wait's time ran out, and `canceled` that its task was canceled or is
+// past its deadline, so that waiting again won't help.
+pub type Verdict = passed | failed | pending | canceled
+
+// Waits until every check has passed, or the action or a check has failed. However this ends, the
+// checks go on until the attempt does.
+pub fn Attempt.wait(self, timeout: Duration = forever) -> Verdict uses tasks {
   _ = @check_finished.wait_until(timeout, () => @read_status() is not :pending)
-  @read_status()
+  match @read_status() {
+    :passed => :passed
+    :failed => :failed
+    :pending => if tasks.is_canceled() { :canceled } else { :pending }
+  }
 }
 
 // Completes the step, if its action succeeded and every check has passed. It doesn't wait.

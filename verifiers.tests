@@ -234,3 +234,46 @@ test "a check that panics has failed, and the others go on" {
 
   expect states(report) == [[:failed("it panicked"), :passed]] and endings(report) == [:aborted]
 }
+
+test "a deadline stops a runbook whose operator always retries, and the report is kept" {
+  probes = [
+    Probe { name: "running", delay: 0s, takes: 1h },
+    Probe { name: "waiting", delay: forever },
+  ]
+  report = tasks.limit_waits(
+    1m,
+    () => run(
+      () => [checked_step(probes), plain_step("restart")],
+      attempt => {
+        while attempt.wait(7s) is :pending {}
+        expect attempt.wait() == :canceled
+        attempt.retry()
+      },
+    ),
+  )
+
+  expect report.conclusion == :interrupted and report.not_reached == ["restart"]
+  expect endings(report) == [:retried] and states(report) == [[:discarded, :never_ran]]
+}
+
+test "an action that was cut short hasn't succeeded, whatever it says" {
+  outcome = each(Outcome.ok, Outcome.failed("no answer"))
+  report = tasks.limit_waits(1s, () => run(() => [plain_step("drain", outcome)], complete_or_abort))
+  expect endings(report) == [:aborted]
+  expect report.attempts[0].record.action.outcome
+    == if outcome is :ok { :failed("it was canceled") } else { outcome }
+}
+
+test "an operator can wait for the checks or for a person, and that cancels no check" {
+  probes = [Probe { name: "slow", delay: 0s, takes: 1m }]
+  report = run(
+    () => [checked_step(probes)],
+    attempt => {
+      (verdict, _) = tasks.race(() => attempt.wait(), () => tasks.sleep(5s))
+      expect verdict == :canceled and attempt.record().checks[0].state == :running
+      complete_or_abort(attempt)
+    },
+  )
+
+  expect states(report) == [[:passed]] and report.attempts[0].ended_at >= 62s
+}

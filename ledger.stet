@@ -113,6 +113,10 @@ pub fn Ledger.open_record(self) -> AttemptRecord { @open else panic("no attempt 
 
 pub fn Ledger.open_status(self) -> Status { (@open else panic("no attempt is open")).status() }
 
+pub fn Ledger.has_unfinished_checks(self) -> Bool {
+  @open is some(record) and record.checks.any(check => check.state is :waiting | :running)
+}
+
 pub fn Ledger.report(self, steps: [Text], started_at: Moment) -> Report {
   require @open is none
 

@@ -45,6 +45,7 @@ shared port Journal = Ledger {
   open_attempt,
   open_record,
   open_status,
+  has_unfinished_checks,
   start_check,
   finish_check,
   end_attempt,
@@ -102,6 +103,7 @@ fn begin_attempt(step: Step, origin: MonotonicTime) -> Attempt {
   Attempt {
     read_record: () => Journal.open_record(),
     read_status: () => Journal.open_status(),
+    has_unfinished_checks: () => Journal.has_unfinished_checks(),
     end: ending => Journal.end_attempt(ending, since(origin)),
     check_finished,
     check_runs,
@@ -145,6 +147,7 @@ fn since(origin: MonotonicTime) -> Elapsed { Clock.monotonic() - origin }
 pub unique type Attempt {
   read_record: later nonblocking fn() -> AttemptRecord,
   read_status: later nonblocking fn() -> Status,
+  has_unfinished_checks: later nonblocking fn() -> Bool,
   end: later nonblocking fn(Ending) -> Bool,
   check_finished: tasks.Notify,
   check_runs: List<runs.Run>,
@@ -164,7 +167,17 @@ pub type Verdict = passed | failed | pending | canceled
 // checks go on until the attempt does.
 pub fn Attempt.wait(self, timeout: Duration = forever) -> Verdict uses tasks {
   _ = @check_finished.wait_until(timeout, () => @read_status() is not :pending)
-  match @read_status() {
+  verdict_of(@read_status())
+}
+
+// Like `wait`, but it doesn't end at a failure while other checks have still to finish.
+pub fn Attempt.wait_for_all(self, timeout: Duration = forever) -> Verdict uses tasks {
+  _ = @check_finished.wait_until(timeout, () => not @has_unfinished_checks())
+  verdict_of(if @has_unfinished_checks() { :pending } else { @read_status() })
+}
+
+fn verdict_of(status: Status) -> Verdict {
+  match status {
     :passed => :passed
     :failed => :failed
     :pending => if tasks.is_canceled() { :canceled } else { :pending }

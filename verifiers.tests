@@ -277,3 +277,21 @@ test "an operator can wait for the checks or for a person, and that cancels no c
 
   expect states(report) == [[:passed]] and report.attempts[0].ended_at >= 62s
 }
+
+test "an operator can wait for every outcome after a failure" {
+  probes = [
+    Probe { name: "port", delay: 1s, outcome: :failed("refused") },
+    Probe { name: "replica", delay: 1h, takes: 1m },
+  ]
+
+  report = run(
+    () => [checked_step(probes)],
+    attempt => {
+      expect attempt.wait_for_all(10s) == :pending
+      expect attempt.wait_for_all() == :failed
+      complete_or_abort(attempt)
+    },
+  )
+
+  expect states(report) == [[:failed("refused"), :passed]] and endings(report) == [:aborted]
+}

@@ -1,5 +1,7 @@
 // What is recorded about a runbook's attempts. This is plain data, which callers may keep.
 
+import ./wording
+
 // A time, as the distance from the runbook's start. It's measured on a clock that never goes back,
 // so setting the wall clock can't shorten a settling delay.
 pub type Elapsed = Duration where it >= 0s
@@ -71,4 +73,8 @@ pub data Report {
   conclusion: Conclusion,
   attempts: List<EndedAttempt>,
   not_reached: List<Text>,
+}
+
+pub Report is Shown {
+  fn text(self) -> Text { wording.report_text(self) }
 }

@@ -89,6 +89,17 @@ pub fn Ledger.finish_check(edit self, id: CheckId, take outcome: Outcome, now: E
   }
 }
 
+// For a check whose task has ended. If it gave no result it never will, so it has failed.
+pub fn Ledger.fail_unfinished_check(edit self, id: CheckId, take why: Text, now: Elapsed) {
+  if id.attempt != @ended.size { return }
+  edit record = @open else return
+  edit check = record.checks.get(id.index) else return
+  if check.state is not :waiting and check.state is not :running { return }
+
+  check.finished_at = now
+  check.state = :failed(why)
+}
+
 // Ends the open attempt. Returns false, and leaves it open, if it can't be completed.
 pub fn Ledger.end_attempt(edit self, take ending: Ending, now: Elapsed) -> Bool {
   open = @open else panic("no attempt is open")

@@ -48,6 +48,7 @@ shared port Journal = Ledger {
   has_unfinished_checks,
   start_check,
   finish_check,
+  fail_unfinished_check,
   end_attempt,
   report,
 }
@@ -89,10 +90,8 @@ fn begin_attempt(step: Step, origin: MonotonicTime) -> Attempt {
     check_run = runs.start(
       () => verify(check, id, origin),
       ending => {
-        if ending is :panicked {
-          Journal.finish_check(id, :failed("it panicked"), since(origin))
-        }
-
+        why = if ending is :panicked { "it panicked" } else { "it was stopped" }
+        Journal.fail_unfinished_check(id, why, since(origin))
         check_finished.wake_all()
       },
     )
@@ -166,22 +165,23 @@ pub type Verdict = passed | failed | pending | canceled
 // Waits until every check has passed, or the action or a check has failed. However this ends, the
 // checks go on until the attempt does.
 pub fn Attempt.wait(self, timeout: Duration = forever) -> Verdict uses tasks {
-  _ = @check_finished.wait_until(timeout, () => @read_status() is not :pending)
-  verdict_of(@read_status())
+  @wait_until(timeout, () => @read_status() is not :pending)
 }
 
 // Like `wait`, but it doesn't end at a failure while other checks have still to finish.
 pub fn Attempt.wait_for_all(self, timeout: Duration = forever) -> Verdict uses tasks {
-  _ = @check_finished.wait_until(timeout, () => not @has_unfinished_checks())
-  verdict_of(if @has_unfinished_checks() { :pending } else { @read_status() })
+  @wait_until(timeout, () => not @has_unfinished_checks())
 }
 
-fn verdict_of(status: Status) -> Verdict {
-  match status {
-    :passed => :passed
-    :failed => :failed
-    :pending => if tasks.is_canceled() { :canceled } else { :pending }
+fn Attempt.wait_until(self, timeout: Duration, is_over: nonblocking fn() -> Bool) -> Verdict {
+  // A wait with no time lets no other task run, so a loop that polled would starve the checks.
+  if timeout <= 0s { _ = tasks.sleep(0s) }
+
+  if not @check_finished.wait_until(timeout, is_over) {
+    return if tasks.is_canceled() { :canceled } else { :pending }
   }
+
+  if @read_status() is :passed { :passed } else { :failed }
 }
 
 // Completes the step, if its action succeeded and every check has passed. It doesn't wait.

@@ -295,3 +295,30 @@ test "an operator can wait for every outcome after a failure" {
 
   expect states(report) == [[:failed("refused"), :passed]] and endings(report) == [:aborted]
 }
+
+test "a check whose task is stopped before it starts has failed, so nobody waits for it" {
+  report = run(
+    () => [checked_step([Probe { name: "port", delay: 1m }])],
+    attempt => {
+      runs.stop_all()
+      complete_or_abort(attempt)
+    },
+  )
+
+  expect states(report) == [[:failed("it was stopped")]] and Site.lines().is_empty()
+}
+
+test "an operator that polls without waiting doesn't starve the checks" {
+  report = run(
+    () => [checked_step([Probe { name: "port", delay: 0s }])],
+    attempt => {
+      for _ in 0..1000 {
+        if attempt.wait(0s) is not :pending { break }
+      }
+
+      if attempt.complete() is :refused(unverified) { unverified.abort() }
+    },
+  )
+
+  expect endings(report) == [:completed]
+}

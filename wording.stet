@@ -44,8 +44,11 @@ fn action_text(action: ActionRecord) -> Text {
 
 fn check_text(check: CheckRecord) -> Text {
   var text = "check {escaped(check.name)}: due at {time_text(check.earliest)}"
-  if check.started_at is some(at) { text.add(", ran from {time_text(at)}") }
-  if check.finished_at is some(at) { text.add(" to {time_text(at)}") }
+  if check.started_at is some(start) {
+    text.add(", ran from {time_text(start)}")
+    if check.finished_at is some(finish) { text.add(" to {time_text(finish)}") }
+  }
+
   text + match check.state {
     :waiting => ", waiting"
     :running => ", running"

@@ -1,0 +1,266 @@
+// Runs generated runbooks with generated operators. The actions, checks and operators note what
+// they see, and the rules and the report are judged against those notes alone.
+
+import tasks
+import verifiers { Attempt, CheckState, Checks, Ending, Outcome, Report, Step }
+
+// There are few lengths, so that a check is often due at the moment when the operator acts.
+table Span | time: Duration {
+  instant  | 0s
+  short    | 1s
+  long     | 2s
+}
+
+data CheckPlan { delay: Span, takes: Span, passes: Bool, ignores_cancel: Bool }
+type CheckPlans = List<CheckPlan> where it.size <= 3
+type Patience = sleep(Span) | wait(Span) | wait_for_all
+type Choice = retry | skip | abort
+
+data AttemptPlan {
+  action_takes: Span,
+  action_fails: Bool,
+  checks: CheckPlans,
+  patience: Patience,
+  tries_to_complete: Bool,
+  otherwise: Choice,
+}
+
+// A plan for each attempt in turn. After those, an attempt has no checks and is completed.
+type Plans = List<AttemptPlan> where it.size <= 5
+
+const step_count = 3
+
+fn plan_of(plans: [AttemptPlan], attempt: Int) -> AttemptPlan {
+  plans.get(attempt) else AttemptPlan {
+    action_takes: :instant,
+    action_fails: false,
+    checks: [],
+    patience: :wait_for_all,
+    tries_to_complete: true,
+    otherwise: :abort,
+  }
+}
+
+// Each event's first number is its attempt's, counting through the whole runbook.
+type Event =
+  | action_began(Int, Int)
+  | action_ended(Int)
+  | check_began(Int, Int)
+  | check_answered(Int, Int)
+  | ended(Int, Ending)
+
+data Sighting { event: Event, at: MonotonicTime }
+
+shared port Witness = Notebook { see, sightings }
+
+type Notebook { by_runbook: Map<Int, List<Sighting>> = Map() }
+
+fn Notebook.see(edit self, runbook: Int, event: Event) {
+  @by_runbook.get_or_insert(runbook, []).push(Sighting { event, at: Clock.monotonic() })
+}
+
+fn Notebook.sightings(self, runbook: Int) -> List<Sighting> { @by_runbook.get(runbook) else [] }
+
+with Witness = Notebook {}
+
+fn attempts_begun(runbook: Int) -> Int {
+  Witness.sightings(runbook).count(seen => seen.event is :action_began(_, _))
+}
+
+fn outcome_of(is_ok: Bool) -> Outcome {
+  if is_ok { :ok } else { :failed("no") }
+}
+
+fn act(runbook: Int, plans: [AttemptPlan], step: Int, edit checks: Checks) -> Outcome {
+  attempt = attempts_begun(runbook)
+  plan = plan_of(plans, attempt)
+  Witness.see(runbook, :action_began(attempt, step))
+  for index, check in plan.checks {
+    checks.add("{index}", after: check.delay.time, () => probe(runbook, attempt, index, check))
+  }
+
+  _ = tasks.sleep(plan.action_takes.time)
+  Witness.see(runbook, :action_ended(attempt))
+  outcome_of(not plan.action_fails)
+}
+
+fn probe(runbook: Int, attempt: Int, index: Int, check: CheckPlan) -> Outcome {
+  Witness.see(runbook, :check_began(attempt, index))
+  if check.ignores_cancel {
+    _ = tasks.uncanceled(1m, () => tasks.sleep(check.takes.time))
+  } else {
+    _ = tasks.sleep(check.takes.time)
+  }
+
+  Witness.see(runbook, :check_answered(attempt, index))
+  outcome_of(check.passes)
+}
+
+// An ending is noted before it's made, since a check that's canceled may answer at once.
+fn operate(runbook: Int, plans: [AttemptPlan], take attempt: Attempt) {
+  number = attempts_begun(runbook) - 1
+  plan = plan_of(plans, number)
+  match plan.patience {
+    :sleep(span) => _ = tasks.sleep(span.time)
+    :wait(span) => _ = attempt.wait(span.time)
+    :wait_for_all => {
+      verdict = attempt.wait_for_all()
+      is_sound = not plan.action_fails and plan.checks.all(check => check.passes)
+      expect verdict == if is_sound { :passed } else { :failed }
+    }
+  }
+
+  if not plan.tries_to_complete { return give_up(runbook, number, plan.otherwise, attempt) }
+
+  seen = Witness.sightings(runbook)
+  is_verified = not plan.action_fails and every_passed(seen, number, plan)
+  match attempt.complete() {
+    :completed => {
+      expect is_verified
+      Witness.see(runbook, :ended(number, :completed))
+    }
+    :refused(unverified) => {
+      expect not is_verified
+      give_up(runbook, number, plan.otherwise, unverified)
+    }
+  }
+}
+
+fn every_passed(seen: [Sighting], attempt: Int, plan: AttemptPlan) -> Bool {
+  for index, check in plan.checks {
+    if not check.passes or find(seen, :check_answered(attempt, index)) is none { return false }
+  }
+
+  true
+}
+
+fn give_up(runbook: Int, number: Int, choice: Choice, take attempt: Attempt) {
+  match choice {
+    :retry => {
+      Witness.see(runbook, :ended(number, :retried))
+      attempt.retry()
+    }
+    :skip => {
+      Witness.see(runbook, :ended(number, :skipped("not needed")))
+      attempt.skip("not needed")
+    }
+    :abort => {
+      Witness.see(runbook, :ended(number, :aborted))
+      attempt.abort()
+    }
+  }
+}
+
+fn find(seen: [Sighting], event: Event) -> Int? { seen.find_where(each => each.event == event) }
+
+fn run_and_judge(runbook: Int, plans: [AttemptPlan]) {
+  report = verifiers.run(
+    () => List.filled_by(step_count, step => Step {
+      name: "step {step}",
+      action: checks => act(runbook, plans, step, edit checks),
+    }),
+    attempt => operate(runbook, plans, attempt),
+  )
+
+  seen = Witness.sightings(runbook)
+  expect report.attempts.size == attempts_begun(runbook)
+  judge_order(seen, report)
+  for number, attempt in report.attempts {
+    plan = plan_of(plans, number)
+    end = find(seen, :ended(number, attempt.ending)) else panic("the report has the wrong ending")
+    expect attempt.record.checks.size == plan.checks.size
+    for index, check in plan.checks {
+      judge_start(seen, number, index, plan, end)
+      expect attempt.record.checks[index].state == state_seen(seen[..end], number, index, check)
+    }
+  }
+}
+
+fn judge_order(seen: [Sighting], report: Report) {
+  var step = 0, is_aborted = false
+  for number, attempt in report.attempts {
+    expect not is_aborted and find(seen, :action_began(number, step)) is not none
+    expect attempt.record.step == "step {step}"
+    is_aborted = attempt.ending is :aborted
+    if attempt.ending is :completed | :skipped(_) { step += 1 }
+  }
+
+  expect is_aborted or step == step_count
+}
+
+// A check begins at most once, after its delay and before its attempt's end.
+fn judge_start(seen: [Sighting], attempt: Int, index: Int, plan: AttemptPlan, end: Int) {
+  began = find(seen, :check_began(attempt, index)) else return
+  action_ended = find(seen, :action_ended(attempt)) else panic("the action never ended")
+  expect not plan.action_fails and action_ended < began < end
+  expect seen[began].at >= seen[action_ended].at + plan.checks[index].delay.time
+  expect find(seen[began + 1..], :check_began(attempt, index)) is none
+}
+
+fn state_seen(before_end: [Sighting], attempt: Int, index: Int, check: CheckPlan) -> CheckState {
+  if find(before_end, :check_answered(attempt, index)) is not none {
+    if check.passes { :passed } else { :failed("no") }
+  } else if find(before_end, :check_began(attempt, index)) is not none {
+    :discarded
+  } else {
+    :never_ran
+  }
+}
+
+test "the rules hold, and the report says what happened" (plans: Plans) { run_and_judge(0, plans) }
+
+// A panic in a check's task rightly fails a check whose plan says that it passes. So these two
+// leave out that fault, and the last test is for it.
+test "they hold for two runbooks at once, in any order of tasks" (first: Plans, second: Plans) {
+  simulate(except: [:task_panic], () => {
+    _ = tasks.all(() => run_and_judge(0, first), () => run_and_judge(1, second))
+  })
+}
+
+test "they hold when a retry comes just as checks are due to start and to answer" {
+  racing = AttemptPlan {
+    action_takes: :instant,
+    action_fails: false,
+    checks: [
+      CheckPlan { delay: :short, takes: :instant, passes: true, ignores_cancel: false },
+      CheckPlan { delay: :instant, takes: :short, passes: true, ignores_cancel: true },
+    ],
+    patience: :sleep(:short),
+    tries_to_complete: true,
+    otherwise: :retry,
+  }
+
+  simulate(except: [:task_panic], () => run_and_judge(0, [racing, racing, racing]))
+}
+
+// The places are named, since a search also puts a second panic in the handler that records the
+// first. That handler runs none of a user's code, and nothing stands behind it.
+test "wherever a check's task panics, that check fails and its step isn't completed" {
+  plan = CheckPlan { delay: :short, takes: :short, passes: true, ignores_cancel: false }
+  place = each("Journal.start_check", "Witness.see", "Journal.finish_check")
+  simulate(replay: "task_panic({place}, {each(1..=3)})", () => {
+    report = verifiers.run(
+      () => [
+        Step {
+          name: "step",
+          action: checks => {
+            for index in 0..3 {
+              checks.add("{index}", after: 1s, () => probe(0, 0, index, plan))
+            }
+
+            :ok
+          },
+        },
+      ],
+      attempt => {
+        _ = attempt.wait_for_all()
+        if attempt.complete() is :refused(unverified) { unverified.abort() }
+      },
+    )
+
+    checks = report.attempts[0].record.checks
+    expect checks.count(check => check.state == :failed("it panicked")) == 1
+    expect checks.count(check => check.state is :passed) == 2
+    expect report.conclusion == :aborted
+  })
+}

@@ -18,6 +18,23 @@ pub type Ledger {
   pub readonly ended: List<EndedAttempt> = [],
   pub readonly open: AttemptRecord? = none,
 }
+  claim if @open is some(record) { keeps_delays(record) }
+  claim every attempt in @ended { keeps_delays(attempt.record) }
+  claim every attempt in @ended {
+    if attempt.ending is :completed { is_verified(attempt.record) }
+  }
+  claim every attempt in @ended {
+    every check in attempt.record.checks { not is_live(check) }
+  }
+
+  // Steps run in order.
+  claim if @open is some(record) { comes_next(@ended, @ended.size, record.position) }
+  claim every at, attempt in @ended { comes_next(@ended, at, attempt.record.position) }
+
+  // An attempt that has ended never changes, so it has one ending.
+  claim every method {
+    @ended.size >= old @ended.size and every at, attempt in old @ended { @ended[at] == attempt }
+  }
 
 pub fn Ledger.new() -> Ledger { Ledger {} }
 
@@ -44,6 +61,16 @@ pub fn Ledger.open_attempt(
   registered: [Registered],
 ) -> Size {
   require @open is none
+  claim result == @ended.size and @ended == old @ended
+  claim @open is some(record)
+    and record.step == old step
+    and record.action == old action
+    and record.checks.size == registered.size
+    and every at, check in record.checks {
+      check.name == registered[at].name
+        and check.delay == registered[at].delay
+        and check.state == if record.action.outcome is :ok { :waiting } else { :never_ran }
+    }
 
   position = @next_position() else panic("the runbook was aborted")
   checks = registered.map(check => schedule(check, action))
@@ -62,6 +89,20 @@ fn schedule(check: Registered, action: ActionRecord) -> CheckRecord {
 
 // Asks whether a check may run now. If so, it's recorded as running, and is never let run again.
 pub fn Ledger.start_check(edit self, id: CheckId, now: Elapsed) -> Permission {
+  claim (result is :granted)
+    == ((old self).check(id) is some(check)
+      and check.state is :waiting
+      and old @open is some(record)
+      and has_settled(record.action, check.delay, now))
+  claim if result is :granted {
+    @check(id) is some(check) and check.state is :running and check.started_at == now
+  } else {
+    identical(self, old self)
+  }
+
+  claim if id.attempt < @ended.size { result is :refused }
+  claim changes_only(old self, self, id)
+
   if id.attempt != @ended.size { return :refused }
   edit record = @open else return :refused
   edit check = record.checks.get(id.index) else return :refused
@@ -77,6 +118,18 @@ pub fn Ledger.start_check(edit self, id: CheckId, now: Elapsed) -> Permission {
 
 // Records a running check's result. One that comes after its attempt has ended is discarded.
 pub fn Ledger.finish_check(edit self, id: CheckId, take outcome: Outcome, now: Elapsed) {
+  claim if (old self).check(id) is some(before) and before.state is :running {
+    @check(id) is some(check) and match old outcome {
+      :ok => check.state is :passed
+      :failed(why) => check.state == :failed(why)
+    }
+  } else {
+    identical(self, old self)
+  }
+
+  claim if id.attempt < @ended.size { identical(self, old self) }
+  claim changes_only(old self, self, id)
+
   if id.attempt != @ended.size { return }
   edit record = @open else return
   edit check = record.checks.get(id.index) else return
@@ -91,6 +144,14 @@ pub fn Ledger.finish_check(edit self, id: CheckId, take outcome: Outcome, now: E
 
 // For a check whose task has ended. If it gave no result it never will, so it has failed.
 pub fn Ledger.fail_unfinished_check(edit self, id: CheckId, take why: Text, now: Elapsed) {
+  claim if (old self).check(id) is some(before) and is_live(before) {
+    @check(id) is some(check) and check.state == :failed(old why)
+  } else {
+    identical(self, old self)
+  }
+
+  claim changes_only(old self, self, id)
+
   if id.attempt != @ended.size { return }
   edit record = @open else return
   edit check = record.checks.get(id.index) else return
@@ -102,6 +163,19 @@ pub fn Ledger.fail_unfinished_check(edit self, id: CheckId, take why: Text, now:
 
 // Ends the open attempt. Returns false, and leaves it open, if it can't be completed.
 pub fn Ledger.end_attempt(edit self, take ending: Ending, now: Elapsed) -> Bool {
+  claim old @open is some(before)
+    and result == (old ending is not :completed or is_verified(before))
+  claim if result {
+    @open is none
+      and @ended.size == old @ended.size + 1
+      and old @open is some(before)
+      and @ended.last() is some(last)
+      and last.ending == old ending
+      and is_final_form(last.record, before)
+  } else {
+    identical(self, old self)
+  }
+
   open = @open else panic("no attempt is open")
   if ending is :completed and open.status() is not :passed { return false }
 
@@ -130,6 +204,16 @@ pub fn Ledger.has_unfinished_checks(self) -> Bool {
 
 pub fn Ledger.report(self, steps: [Text], started_at: Moment) -> Report {
   require @open is none
+  claim result.attempts == @ended
+
+  // Nobody is told that a runbook completed while one of its steps is unverified.
+  claim if result.conclusion is :completed {
+    every step in 0..steps.size {
+      any attempt in result.attempts {
+        attempt.record.position.step_index == step and is_verified(attempt.record)
+      }
+    }
+  }
 
   reached = if @ended.last() is some(last) { last.record.position.step_index + 1 } else { 0 }
   Report {
@@ -148,5 +232,77 @@ fn Ledger.conclusion(self, step_count: Size) -> Conclusion {
     :finished_with_skips
   } else {
     :completed
+  }
+}
+
+// The claims above are written in these terms.
+
+// The check with this id, if it belongs to the open attempt.
+spec fn Ledger.check(self, id: CheckId) -> CheckRecord? {
+  record = try @open
+  if id.attempt == @ended.size { record.checks.get(id.index) } else { none }
+}
+
+// This is in whole microseconds, since a sum of Durations stops at the end of their range.
+spec fn has_settled(action: ActionRecord, delay: Delay, now: Elapsed) -> Bool {
+  now.micros() >= action.ended_at.micros() + delay.micros()
+}
+
+spec fn keeps_delays(record: AttemptRecord) -> Bool {
+  every check in record.checks {
+    check.earliest >= record.action.ended_at + check.delay
+      and (check.state is :never_ran or record.action.outcome is :ok)
+      and match check.started_at {
+        some(start) => has_settled(record.action, check.delay, start)
+        none => check.state is :waiting | :never_ran | :failed(_)
+      }
+  }
+}
+
+spec fn is_verified(record: AttemptRecord) -> Bool {
+  record.action.outcome is :ok and every check in record.checks { check.state is :passed }
+}
+
+spec fn is_live(check: CheckRecord) -> Bool { check.state is :waiting | :running }
+
+// Whether an attempt at this position may follow the first `count` that ended.
+spec fn comes_next(ended: [EndedAttempt], count: Int, position: Position) -> Bool {
+  previous = ended.get(count - 1) else return position.step_index == 0 and position.number == 1
+  before = previous.record.position
+  match previous.ending {
+    :retried => position.step_index == before.step_index and position.number == before.number + 1
+    :completed | :skipped(_) =>
+      position.step_index == before.step_index + 1 and position.number == 1
+    :aborted => false
+  }
+}
+
+// Whether two records are of the same attempt, with the same checks, whatever their states.
+spec fn is_same_attempt(a: AttemptRecord, b: AttemptRecord) -> Bool {
+  a.step == b.step
+    and a.position == b.position
+    and a.action == b.action
+    and a.checks.size == b.checks.size
+    and every at, check in a.checks {
+      check.name == b.checks[at].name and check.delay == b.checks[at].delay
+    }
+}
+
+spec fn changes_only(before: Ledger, after: Ledger, id: CheckId) -> Bool {
+  after.ended == before.ended and match (before.open, after.open) {
+    (none, none) => true
+    (some(was), some(now)) => is_same_attempt(was, now)
+      and every at, check in was.checks { at == id.index or now.checks[at] == check }
+    else => false
+  }
+}
+
+spec fn is_final_form(ended: AttemptRecord, open: AttemptRecord) -> Bool {
+  is_same_attempt(ended, open) and every at, check in open.checks {
+    match check.state {
+      :waiting => ended.checks[at].state is :never_ran
+      :running => ended.checks[at].state is :discarded
+      else => ended.checks[at] == check
+    }
   }
 }

@@ -33,6 +33,8 @@ pub type Checks { list: List<Check> }
 
 type Check { name: Text, delay: Delay, probe: later fn() -> Outcome }
 
+fn Check.run(self) -> Outcome { @probe() }
+
 // Registers a check. It runs once, in a task of its own, `after` this long from the action's end.
 // If it panics, it has failed, and the runbook goes on.
 pub fn Checks.add(edit self, take name: Text, after: Delay, take probe: later fn() -> Outcome) {
@@ -121,6 +123,10 @@ fn perform(step: Step, edit checks: Checks) -> Outcome {
 // Waits until the ledger lets a check run, and runs it. Nothing waits between the ledger's answer
 // and the check's start, so the attempt can't end in between.
 fn verify(check: Check, id: CheckId, origin: MonotonicTime) {
+  claim before Check.run(_) {
+    last Journal.start_check(asked, _) returned :granted and asked == id
+  }
+
   // Even a check with no delay sleeps once, since a panic before a run's first wait would take the
   // whole runbook with it.
   var pause = 0s
@@ -133,7 +139,7 @@ fn verify(check: Check, id: CheckId, origin: MonotonicTime) {
     }
   }
 
-  outcome = check.probe()
+  outcome = check.run()
   Journal.finish_check(id, outcome, since(origin))
 }
 

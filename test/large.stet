@@ -1,0 +1,49 @@
+// Runs far larger runbooks than anyone writes by hand, on the real clock.
+
+import verifiers { Attempt, Checks, Outcome, Report, Step }
+
+const check_count = 20_000
+const step_count = 20_000
+
+fn register(count: Int, edit checks: Checks) -> Outcome {
+  for n in 0..count { checks.add("check {n}", after: n * 20us, () => :ok) }
+  :ok
+}
+
+// Retries each step once, before any of its checks can start.
+fn operate(take attempt: Attempt) {
+  if attempt.record().position.number == 1 { return attempt.retry() }
+  _ = attempt.wait()
+  if attempt.complete() is :refused(unverified) { unverified.abort() }
+}
+
+fn is_right(report: Report, steps: Int, checks: Int) -> Bool {
+  report.conclusion is :completed
+    and report.attempts.size == 2 * steps
+    and report.attempts.all(
+      attempt => attempt.record.checks.size == checks
+        and attempt.record.checks.all(check => match attempt.ending {
+          :completed => check.started_at is some(at) and at >= check.earliest
+          else => check.state is :never_ran
+        })
+    )
+}
+
+fn run_at_size(steps: Int, checks: Int) {
+  began = Clock.monotonic()
+  report = verifiers.run(
+    () => List.filled_by(steps, n => Step {
+      name: "step {n}",
+      action: list => register(checks, edit list),
+    }),
+    operate,
+  )
+
+  if not is_right(report, steps, checks) { panic("the report is wrong") }
+  Console.print("{steps} steps of {checks} checks took {Clock.monotonic() - began}")
+}
+
+fn main() {
+  run_at_size(1, check_count)
+  run_at_size(step_count, 1)
+}

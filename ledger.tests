@@ -84,9 +84,10 @@ test "a check may start once, when its own delay has passed since the action's e
 }
 
 test "a delay that runs past the end of time isn't cut short" {
+  longest = Duration.from_seconds(Int.max_value())
   var ledger = Ledger.new()
-  _ = ledger.open_attempt("drain", action(), [Registered { name: "never", delay: forever }])
-  expect ledger.start_check(queue, forever) == :too_early(3s)
+  _ = ledger.open_attempt("drain", action(), [Registered { name: "never", delay: longest }])
+  expect ledger.start_check(queue, longest) == :too_early(3s)
 }
 
 test "a failed action's checks never start" {

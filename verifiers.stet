@@ -85,20 +85,20 @@ fn begin_attempt(step: Step, origin: MonotonicTime) -> Attempt {
   registered = checks.list.map(check => Registered { name: check.name, delay: check.delay })
   attempt = Journal.open_attempt(step.name, action, registered)
 
+  // Checks are canceled by a wake, since `Run.stop` would pass a stale check's panic to the
+  // operator.
+  attempt_ended = tasks.Notify.new()
   check_finished = tasks.Notify.new()
-  var check_runs = List<runs.Run>()
   for index, check in checks.list {
     id = CheckId { attempt, index }
-    check_run = runs.start(
-      () => verify(check, id, origin),
+    _ = runs.start(
+      () => tasks.cancel_on_wake(attempt_ended, () => verify(check, id, origin)),
       ending => {
         why = if ending is :panicked { "it panicked" } else { "it was stopped" }
         Journal.fail_unfinished_check(id, why, since(origin))
         check_finished.wake_all()
       },
     )
-
-    check_runs.push(check_run)
   }
 
   Attempt {
@@ -107,7 +107,7 @@ fn begin_attempt(step: Step, origin: MonotonicTime) -> Attempt {
     has_unfinished_checks: () => Journal.has_unfinished_checks(),
     end: ending => Journal.end_attempt(ending, since(origin)),
     check_finished,
-    check_runs,
+    attempt_ended,
   }
 }
 
@@ -155,7 +155,7 @@ pub unique type Attempt {
   has_unfinished_checks: later nonblocking fn() -> Bool,
   end: later nonblocking fn(Ending) -> Bool,
   check_finished: tasks.Notify,
-  check_runs: List<runs.Run>,
+  attempt_ended: tasks.Notify,
 } must finish
 
 // If a step can't be completed, its attempt comes back, and still has to be ended.
@@ -213,6 +213,6 @@ fn Attempt.give_up(take self, ending: Ending) {
 
 // The ledger already refuses an ended attempt's checks. This cancels their waits too.
 fn Attempt.release(take self) {
-  Attempt { check_runs, .. } = take self
-  for check_run in check_runs { check_run.stop() }
+  Attempt { attempt_ended, .. } = take self
+  attempt_ended.wake_all()
 }

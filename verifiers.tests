@@ -322,3 +322,42 @@ test "an operator that polls without waiting doesn't starve the checks" {
 
   expect endings(report) == [:completed]
 }
+
+test "a stale check that panics as it's canceled is discarded like any other" {
+  sim.allow_panics(1)
+  report = run(
+    () => [
+      Step {
+        name: "restart",
+        action: checks => {
+          checks.add("port", after: 0s, () => if tasks.sleep(1m) is :woke {
+            :ok
+          } else {
+            panic("canceled")
+          })
+
+          :ok
+        },
+      },
+    ],
+    retry_once_after_10s,
+  )
+
+  expect states(report) == [[:discarded], [:passed]]
+}
+
+test "an ended attempt's checks don't keep the runbook waiting" {
+  sim.set_max_delay(0ms)
+  probes = [Probe { name: "running", delay: 0s, takes: 1h }, Probe { name: "waiting", delay: 1h }]
+  patience = each(none, some(10s))
+  began = Clock.monotonic()
+  _ = run(
+    () => [checked_step(probes)],
+    attempt => {
+      if patience is some(timeout) { _ = attempt.wait(timeout) }
+      attempt.abort()
+    },
+  )
+
+  expect Clock.monotonic() - began == 2s + (patience else 0s)
+}

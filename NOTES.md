@@ -16,3 +16,17 @@
 4. Every attempt that starts ends as exactly one of completed, retried, skipped or aborted.
 5. Steps run in order. None is passed over without a reason, and nothing runs after an abort.
 6. The report has every attempt and every check, and what it says of an ended attempt never changes.
+
+## Other rules
+- A check runs once in each attempt. It isn't polled, and has no time limit but the operator's.
+- A check whose task panics or is stopped has failed, and the runbook goes on. A panic in an action
+  or in the operator is the caller's own, as in any call, and `run` then returns no report.
+- The operator gets an attempt only after its action has ended, so two actions never overlap.
+- A negative delay is the caller's mistake, and panics. `Delay.of` returns none for one.
+- If the task that called `run` is canceled, the operator still ends the open attempt, and no other
+  starts. If steps were left to do, the report says `interrupted`, unless the operator aborted. An
+  action that was cut short has failed, even if it said `:ok`.
+- A check that ignores its cancel doesn't hold up the next attempt, but `run` returns only once it
+  has ended.
+- A runbook with a skipped step is reported as `finished_with_skips`, and never as `completed`.
+- A report's text escapes line breaks and other control characters in names, reasons and failures.

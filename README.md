@@ -1,4 +1,86 @@
 # verifiers
 
-A Stet package for runbooks. Each step registers checks that run after a settling delay, and a step
-completes only when they pass.
+A Stet package for runbooks: ordered steps such as draining a node or restarting a service. Each
+step's action registers checks, each with its own settling delay. A step completes only when they
+have all passed. Otherwise the operator retries it, skips it with a reason, or aborts. The result is
+a report of every attempt and every check.
+
+## Using it
+
+Add the package to your program with `stet add DIR ops/verifiers`, where DIR is this folder, and
+put `may use Clock, tasks` below its entry in your package.stet. If your program has limits there,
+this example also needs `may edit maintenance`.
+
+```stet
+import io
+import ops/verifiers { Attempt, Checks, Outcome, Step }
+
+fn start_maintenance(edit checks: Checks) -> Outcome {
+  io.save("maintenance", "on") catch e { return :failed("{e}") }
+  checks.add("the flag is still set", after: 2s, flag_is_set)
+  :ok
+}
+
+fn flag_is_set() -> Outcome {
+  flag = io.read("maintenance") catch e { return :failed("{e}") }
+  if flag == "on" { :ok } else { :failed("it was changed") }
+}
+
+// Gives each attempt a minute, and each step three attempts.
+fn operate(take attempt: Attempt) {
+  _ = attempt.wait(1m)
+  :refused(unverified) = attempt.complete() else return
+  if unverified.record().position.number < 3 { unverified.retry() } else { unverified.abort() }
+}
+
+fn main() -> u8 {
+  report = verifiers.run(
+    () => [Step { name: "start maintenance", action: start_maintenance }],
+    operate,
+  )
+
+  Console.print("{report}")
+  if report.conclusion is :completed { 0 } else { 1 }
+}
+```
+
+For each attempt, `run` calls the step's action, starts the clock on its checks, and calls your
+operator. The checks run in the background, side by side, while the operator waits or asks a person.
+A check may be a closure, and may use ports and wait.
+
+| On an `Attempt` | What it does |
+|-|-|
+| `wait(timeout)` | Waits until every check has passed or one has failed. Returns `:passed`, `:failed`, `:pending` if the time ran out, or `:canceled` if its task was. The timeout is optional. |
+| `wait_for_all(timeout)` | The same, but after a failure it still waits for the other checks. |
+| `record()` | Returns the step, the attempt's number, and the state of the action and each check. |
+| `complete()` | Completes the step. If it isn't verified, the attempt comes back in `:refused`. |
+| `retry()` | Starts the step again from its action, which registers new checks. |
+| `skip(reason)` | Moves on without the step. A blank reason panics, so pass what a person typed through `Reason.of`, which returns none for one. |
+| `abort()` | Ends the runbook. |
+
+When an attempt ends, its waiting checks are reported as `never_ran`. Its running ones are canceled,
+and reported as `discarded` whatever they go on to say.
+
+A `Report` is plain data (records.stet), and prints as text. Its times are measured from the
+runbook's start. demo/main.stet is a longer example, with a hung check, retries and a skip. To build
+it, run `stet build demo/main.stet -o tmp/demo`.
+
+## What's proved
+
+The ledger (ledger.stet) decides what may happen, and keeps the record. For any calls, at any times:
+
+- A check's earliest time is at or after its action's end plus its delay. It's allowed to start
+  exactly when that delay has passed, its action succeeded, its attempt is still open, and it's
+  still waiting.
+- A step can be completed exactly when its action succeeded and every check of that attempt passed.
+- Once an attempt has ended, its checks are refused, and their results change nothing.
+- An attempt that has ended has one ending, and its record never changes.
+- Attempts follow the steps' order, and none follows an abort.
+- The report holds every ended attempt, and says `completed` only if every step has a verified one.
+
+The compiler refuses an operator that could drop an attempt, or end one twice.
+
+The code around the ledger is only tested: reading the clock, passing on each registered check and
+its result, running just the steps and checks that the ledger allows, waiting, cancels, panics and
+the report's text. The tests include generated runbooks and operators under many orders of tasks,
+and runs of 20,000 steps and of 20,000 checks on the real clock.

@@ -19,8 +19,9 @@
 
 ## Other rules
 - A check runs once in each attempt. It isn't polled, and has no time limit but the operator's.
-- A check whose task panics or is stopped has failed, and the runbook goes on. A panic in an action
-  or in the operator is the caller's own, as in any call, and `run` then returns no report.
+- A check whose task panics or is stopped has failed, even if it goes on to say `:ok`, and the
+  runbook goes on. A panic in an action or in the operator is the caller's own, as in any call, and
+  `run` then returns no report.
 - The operator gets an attempt only after its action has ended, so two actions never overlap.
 - A negative delay is the caller's mistake, and panics. `Delay.of` returns none for one.
 - If the task that called `run` is canceled, the operator still ends the open attempt, and no other

@@ -36,7 +36,7 @@ type Check { name: Text, delay: Delay, probe: later fn() -> Outcome }
 fn Check.run(self) -> Outcome { @probe() }
 
 // Registers a check. It runs once, in a task of its own, `after` this long from the action's end.
-// If it panics, it has failed, and the runbook goes on.
+// If it panics or is stopped, it has failed, and the runbook goes on.
 pub fn Checks.add(edit self, take name: Text, after: Delay, take probe: later fn() -> Outcome) {
   @list.push(Check { name, delay: after, probe })
 }
@@ -140,6 +140,10 @@ fn verify(check: Check, id: CheckId, origin: MonotonicTime) {
   }
 
   outcome = check.run()
+
+  // A check that was stopped may say `:ok` with its work half done. It gives no result, and so it
+  // fails when its run ends.
+  if outcome is :ok and tasks.is_canceled() { return }
   Journal.finish_check(id, outcome, since(origin))
 }
 

@@ -308,6 +308,69 @@ test "a check whose task is stopped before it starts has failed, so nobody waits
   expect states(report) == [[:failed("it was stopped")]] and Site.lines().is_empty()
 }
 
+fn stop_checks_after_100ms(take attempt: Attempt) {
+  _ = attempt.wait(100ms)
+  runs.stop_all()
+  complete_or_abort(attempt)
+}
+
+test "a check that's stopped as it runs has failed, whatever it says" {
+  sim.set_max_delay(0ms)
+  outcome = each(Outcome.ok, Outcome.failed("no answer"))
+  probes = [Probe { name: "port", delay: 0s, takes: 1s, outcome }]
+  report = run(() => [checked_step(probes)], stop_checks_after_100ms)
+
+  expect states(report) == [[:failed(if outcome is :failed(why) { why } else { "it was stopped" })]]
+  expect report.attempts[0].record.checks[0].finished_at == 2.1s
+  expect endings(report) == [:aborted]
+}
+
+// The action takes no time, and its one check has no delay.
+fn step_checked_by(take probe: later fn() -> Outcome) -> Step {
+  Step {
+    name: "restart",
+    action: checks => {
+      checks.add("port", after: 0s, probe)
+      :ok
+    },
+  }
+}
+
+test "a check that's stopped has failed, even if it never notices" {
+  report = run(
+    () => [
+      step_checked_by(() => {
+        _ = tasks.uncanceled(1m, () => tasks.sleep(1s))
+        :ok
+      }),
+    ],
+    stop_checks_after_100ms,
+  )
+
+  expect states(report) == [[:failed("it was stopped")]] and endings(report) == [:aborted]
+}
+
+test "a check that had passed before the stop still has" {
+  probes = [Probe { name: "quick", delay: 0s }, Probe { name: "slow", delay: 0s, takes: 1s }]
+  sim.set_max_delay(0ms)
+  report = run(() => [checked_step(probes)], stop_checks_after_100ms)
+  expect states(report) == [[:passed, :failed("it was stopped")]]
+}
+
+test "a check's own time limit isn't a stop" {
+  report = run(
+    () => [
+      step_checked_by(() => match tasks.limit_waits(1s, () => tasks.sleep(1m)) {
+        :timed_out => :ok
+        else => :failed("the old port still answers")
+      }),
+    ],
+    complete_or_abort,
+  )
+
+  expect states(report) == [[:passed]]
+}
+
 test "an operator that polls without waiting doesn't starve the checks" {
   report = run(
     () => [checked_step([Probe { name: "port", delay: 0s }])],

@@ -7,7 +7,7 @@ pub module
 
 import runs
 import tasks
-import ./ledger { CheckId, Ledger, Registered }
+import ./ledger { CheckId, Ledger, Permission, Registered }
 import ./records
 
 pub type ActionRecord = records.ActionRecord
@@ -34,6 +34,8 @@ pub type Checks { list: List<Check> }
 type Check { name: Text, delay: Delay, probe: later fn() -> Outcome }
 
 fn Check.run(self) -> Outcome { @probe() }
+
+claim never uses Check.run except [run_if_allowed]
 
 // Registers a check. It runs once, in a task of its own, `after` this long from the action's end.
 // If it panics or is stopped, it has failed, and the runbook goes on.
@@ -85,8 +87,7 @@ fn begin_attempt(step: Step, origin: MonotonicTime) -> Attempt {
   registered = checks.list.map(check => Registered { name: check.name, delay: check.delay })
   attempt = Journal.open_attempt(step.name, action, registered)
 
-  // Checks are canceled by a wake, since `Run.stop` would pass a stale check's panic to the
-  // operator.
+  // One wake cancels all of an attempt's checks.
   attempt_ended = tasks.Notify.new()
   check_finished = tasks.Notify.new()
   for index, check in checks.list {
@@ -120,31 +121,38 @@ fn perform(step: Step, edit checks: Checks) -> Outcome {
   }
 }
 
-// Waits until the ledger lets a check run, and runs it. Nothing waits between the ledger's answer
-// and the check's start, so the attempt can't end in between.
+// Waits until the ledger lets a check run, and runs it.
 fn verify(check: Check, id: CheckId, origin: MonotonicTime) {
+  var pause = 0s
+  while tasks.sleep(pause) is :woke {
+    // A run that panics as it's stopped passes the panic to whoever stopped it, which may be the
+    // operator. So a check's panic must not reach its run.
+    permission = tasks.isolated(() => run_if_allowed(check, id, origin)) catch tasks.StopReport(_) {
+      Journal.fail_unfinished_check(id, "it panicked", since(origin))
+      return
+    }
+
+    :too_early(left) = permission else return
+    pause = left
+  }
+}
+
+// Nothing waits between the ledger's answer and the check's start, so the attempt can't end in
+// between.
+fn run_if_allowed(check: Check, id: CheckId, origin: MonotonicTime) -> Permission {
   claim before Check.run(_) {
     last Journal.start_check(asked, _) returned :granted and asked == id
   }
 
-  // Even a check with no delay sleeps once, since a panic before a run's first wait would take the
-  // whole runbook with it.
-  var pause = 0s
-  loop {
-    if tasks.sleep(pause) is not :woke { return }
-    match Journal.start_check(id, since(origin)) {
-      :granted => break
-      :too_early(left) => pause = left
-      :refused => return
-    }
-  }
-
+  permission = Journal.start_check(id, since(origin))
+  if permission is not :granted { return permission }
   outcome = check.run()
 
   // A check that was stopped may say `:ok` with its work half done. It gives no result, and so it
   // fails when its run ends.
-  if outcome is :ok and tasks.is_canceled() { return }
-  Journal.finish_check(id, outcome, since(origin))
+  is_in_doubt = outcome is :ok and tasks.is_canceled()
+  if not is_in_doubt { Journal.finish_check(id, outcome, since(origin)) }
+  :granted
 }
 
 fn since(origin: MonotonicTime) -> Elapsed { Clock.monotonic() - origin }

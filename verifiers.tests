@@ -350,6 +350,16 @@ test "a check that's stopped has failed, even if it never notices" {
   expect states(report) == [[:failed("it was stopped")]] and endings(report) == [:aborted]
 }
 
+fn panic_if_canceled() -> Outcome {
+  if tasks.sleep(1h) is :woke { :ok } else { panic("canceled") }
+}
+
+test "a check that panics as it's stopped has failed, and the runbook goes on" {
+  sim.allow_panics(1)
+  report = run(() => [step_checked_by(panic_if_canceled)], stop_checks_after_100ms)
+  expect states(report) == [[:failed("it panicked")]] and endings(report) == [:aborted]
+}
+
 test "a check that had passed before the stop still has" {
   probes = [Probe { name: "quick", delay: 0s }, Probe { name: "slow", delay: 0s, takes: 1s }]
   sim.set_max_delay(0ms)

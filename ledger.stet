@@ -20,6 +20,11 @@ pub type Ledger {
 }
   claim if @open is some(record) { keeps_delays(record) }
   claim every attempt in @ended { keeps_delays(attempt.record) }
+
+  // Whatever its delay, no check can look at a system that its action is still changing.
+  claim if @open is some(record) { checks_follow_action(record) }
+  claim every attempt in @ended { checks_follow_action(attempt.record) }
+
   claim every attempt in @ended {
     if attempt.ending is :completed { is_verified(attempt.record) }
   }
@@ -256,6 +261,13 @@ spec fn keeps_delays(record: AttemptRecord) -> Bool {
         some(start) => has_settled(record.action, check.delay, start)
         none => check.state is :waiting | :never_ran | :failed(_)
       }
+  }
+}
+
+spec fn checks_follow_action(record: AttemptRecord) -> Bool {
+  every check in record.checks {
+    check.earliest >= record.action.ended_at
+      and (check.started_at else check.earliest) >= record.action.ended_at
   }
 }
 

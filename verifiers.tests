@@ -97,6 +97,32 @@ fn checked_step(probes: [Probe], outcome: Outcome = :ok) -> Step {
   }
 }
 
+test "a delay may be zero, but not negative" {
+  expect Delay.of(0s) == 0s and Delay.of(-1us) is none
+}
+
+test "registering a check with a negative delay panics" {
+  sim.allow_panics(1)
+  delay = each(-1us, -1h)
+  expect tasks.isolated(
+    () => run(
+      () => [
+        Step {
+          name: "drain",
+          action: checks => {
+            checks.add("port", after: delay, () => :ok)
+            Site.note("registered")
+            :ok
+          },
+        },
+      ],
+      complete_or_abort,
+    )
+  ) fails tasks.StopReport { .. }
+
+  expect Site.lines().is_empty()
+}
+
 fn states(report: Report) -> List<List<CheckState>> {
   report.attempts.map(attempt => attempt.record.checks.map(check => check.state))
 }

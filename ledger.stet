@@ -32,6 +32,13 @@ pub type Ledger {
     every check in attempt.record.checks { not is_live(check) }
   }
 
+  claim if @open is some(record) {
+    every check in record.checks { has_its_times(check) }
+  }
+  claim every attempt in @ended {
+    every check in attempt.record.checks { has_its_times(check) }
+  }
+
   // Steps run in order.
   claim if @open is some(record) { comes_next(@ended, @ended.size, record.position) }
   claim every at, attempt in @ended { comes_next(@ended, at, attempt.record.position) }
@@ -74,6 +81,7 @@ pub fn Ledger.open_attempt(
     and every at, check in record.checks {
       check.name == registered[at].name
         and check.delay == registered[at].delay
+        and check.earliest == record.action.ended_at + check.delay
         and check.state == if record.action.outcome is :ok { :waiting } else { :never_ran }
     }
 
@@ -105,6 +113,21 @@ pub fn Ledger.start_check(edit self, id: CheckId, now: Elapsed) -> Permission {
     identical(self, old self)
   }
 
+  // A check that's told to wait is told for how long, and so it isn't late either.
+  claim if (old self).check(id) is some(check) and check.state is :waiting {
+    result is not :refused
+  } else {
+    result is :refused
+  }
+
+  claim if result is :too_early(left) {
+    @check(id) is some(check)
+      and @open is some(record)
+      and if now >= record.action.ended_at {
+        now.micros() + left.micros() == record.action.ended_at.micros() + check.delay.micros()
+      }
+  }
+
   claim if id.attempt < @ended.size { result is :refused }
   claim changes_only(old self, self, id)
 
@@ -124,7 +147,7 @@ pub fn Ledger.start_check(edit self, id: CheckId, now: Elapsed) -> Permission {
 // Records a running check's result. One that comes after its attempt has ended is discarded.
 pub fn Ledger.finish_check(edit self, id: CheckId, take outcome: Outcome, now: Elapsed) {
   claim if (old self).check(id) is some(before) and before.state is :running {
-    @check(id) is some(check) and match old outcome {
+    @check(id) is some(check) and finishes_at(before, check, now) and match old outcome {
       :ok => check.state is :passed
       :failed(why) => check.state == :failed(why)
     }
@@ -150,7 +173,9 @@ pub fn Ledger.finish_check(edit self, id: CheckId, take outcome: Outcome, now: E
 // For a check whose task has ended. If it gave no result it never will, so it has failed.
 pub fn Ledger.fail_unfinished_check(edit self, id: CheckId, take why: Text, now: Elapsed) {
   claim if (old self).check(id) is some(before) and is_live(before) {
-    @check(id) is some(check) and check.state == :failed(old why)
+    @check(id) is some(check)
+      and finishes_at(before, check, now)
+      and check.state == :failed(old why)
   } else {
     identical(self, old self)
   }
@@ -176,6 +201,7 @@ pub fn Ledger.end_attempt(edit self, take ending: Ending, now: Elapsed) -> Bool 
       and old @open is some(before)
       and @ended.last() is some(last)
       and last.ending == old ending
+      and last.ended_at == now
       and is_final_form(last.record, before)
   } else {
     identical(self, old self)
@@ -271,6 +297,20 @@ spec fn checks_follow_action(record: AttemptRecord) -> Bool {
   }
 }
 
+// A check can fail without having started, if its task is stopped.
+spec fn has_its_times(check: CheckRecord) -> Bool {
+  match check.state {
+    :waiting | :never_ran => check.started_at is none and check.finished_at is none
+    :running | :discarded => check.started_at is not none and check.finished_at is none
+    :passed => check.started_at is not none and check.finished_at is not none
+    :failed(_) => check.finished_at is not none
+  }
+}
+
+spec fn finishes_at(before: CheckRecord, after: CheckRecord, now: Elapsed) -> Bool {
+  after.started_at == before.started_at and after.finished_at == now
+}
+
 spec fn is_verified(record: AttemptRecord) -> Bool {
   record.action.outcome is :ok and every check in record.checks { check.state is :passed }
 }
@@ -296,7 +336,9 @@ spec fn is_same_attempt(a: AttemptRecord, b: AttemptRecord) -> Bool {
     and a.action == b.action
     and a.checks.size == b.checks.size
     and every at, check in a.checks {
-      check.name == b.checks[at].name and check.delay == b.checks[at].delay
+      check.name == b.checks[at].name
+        and check.delay == b.checks[at].delay
+        and check.earliest == b.checks[at].earliest
     }
 }
 
@@ -312,8 +354,8 @@ spec fn changes_only(before: Ledger, after: Ledger, id: CheckId) -> Bool {
 spec fn is_final_form(ended: AttemptRecord, open: AttemptRecord) -> Bool {
   is_same_attempt(ended, open) and every at, check in open.checks {
     match check.state {
-      :waiting => ended.checks[at].state is :never_ran
-      :running => ended.checks[at].state is :discarded
+      :waiting => ended.checks[at] == CheckRecord { ..check, state: :never_ran }
+      :running => ended.checks[at] == CheckRecord { ..check, state: :discarded }
       else => ended.checks[at] == check
     }
   }

@@ -69,6 +69,21 @@ test "a failed action's attempt comes back from complete" {
   expect report.attempts[0].record.action.outcome == :failed("no such node")
 }
 
+test "an attempt ends when its operator ends it, even if its action failed" {
+  sim.set_max_delay(0ms)
+  outcome = each(Outcome.ok, Outcome.failed("no such node"))
+  report = run(
+    () => [plain_step("drain", outcome)],
+    attempt => {
+      _ = tasks.sleep(1m)
+      complete_or_abort(attempt)
+    },
+  )
+
+  expect report.attempts[0].record.action == ActionRecord { started_at: 0s, ended_at: 2s, outcome }
+  expect report.attempts[0].ended_at == 62s
+}
+
 test "a runbook with no steps completes" {
   report = run(() => [], complete_or_abort)
   expect report.conclusion == :completed and report.attempts.is_empty()
@@ -384,6 +399,26 @@ test "a check that panics as it's stopped has failed, and the runbook goes on" {
   sim.allow_panics(1)
   report = run(() => [step_checked_by(panic_if_canceled)], stop_checks_after_100ms)
   expect states(report) == [[:failed("it panicked")]] and endings(report) == [:aborted]
+}
+
+test "the report says when a check started, and when it panicked" {
+  sim.set_max_delay(0ms)
+  sim.allow_panics(1)
+  report = run(
+    () => [
+      plain_step("drain"),
+      step_checked_by(() => {
+        _ = tasks.sleep(3s)
+        panic("a bug in the check")
+      }),
+    ],
+    complete_or_abort,
+  )
+
+  check = report.attempts[1].record.checks[0]
+  expect check.state == :failed("it panicked")
+    and check.started_at == 2s
+    and check.finished_at == 5s
 }
 
 test "a check that had passed before the stop still has" {

@@ -235,7 +235,21 @@ pub fn Ledger.has_unfinished_checks(self) -> Bool {
 
 pub fn Ledger.report(self, steps: [Text], started_at: Moment) -> Report {
   require @open is none
-  claim result.attempts == @ended
+  claim result.attempts == @ended and result.started_at == started_at
+
+  spec is_aborted = any attempt in @ended { attempt.ending is :aborted }
+  spec has_skips = any attempt in @ended { attempt.ending is :skipped(_) }
+  spec is_finished = every step in 0..steps.size { was_left_behind(@ended, step) }
+  claim match result.conclusion {
+    :completed => not is_aborted and is_finished and not has_skips
+    :finished_with_skips => not is_aborted and is_finished and has_skips
+    :interrupted => not is_aborted and not is_finished
+    :aborted => is_aborted
+  }
+
+  spec first_unreached = steps.size - result.not_reached.size
+  claim first_unreached >= 0 and result.not_reached == steps[first_unreached..]
+  claim every step in 0..steps.size { was_attempted(@ended, step) == (step < first_unreached) }
 
   // Nobody is told that a runbook completed while one of its steps is unverified.
   claim if result.conclusion is :completed {
@@ -246,6 +260,7 @@ pub fn Ledger.report(self, steps: [Text], started_at: Moment) -> Report {
     }
   }
 
+  proof steps_so_far(@ended, @ended.size)
   reached = if @ended.last() is some(last) { last.record.position.step_index + 1 } else { 0 }
   Report {
     started_at,
@@ -329,6 +344,16 @@ spec fn comes_next(ended: [EndedAttempt], count: Int, position: Position) -> Boo
   }
 }
 
+spec fn was_attempted(ended: [EndedAttempt], step: Int) -> Bool {
+  any attempt in ended { attempt.record.position.step_index == step }
+}
+
+spec fn was_left_behind(ended: [EndedAttempt], step: Int) -> Bool {
+  any attempt in ended {
+    attempt.record.position.step_index == step and attempt.ending is :completed | :skipped(_)
+  }
+}
+
 // Whether two records are of the same attempt, with the same checks, whatever their states.
 spec fn is_same_attempt(a: AttemptRecord, b: AttemptRecord) -> Bool {
   a.step == b.step
@@ -359,4 +384,20 @@ spec fn is_final_form(ended: AttemptRecord, open: AttemptRecord) -> Bool {
       else => ended.checks[at] == check
     }
   }
+}
+
+// Since attempts are in order, the last of the first `count` tells what became of every step.
+proof fn steps_so_far(ended: [EndedAttempt], count: Int) {
+  require 0 <= count <= ended.size
+  require every at, attempt in ended { comes_next(ended, at, attempt.record.position) }
+  claim if ended.get(count - 1) is some(last) {
+    latest = last.record.position.step_index
+    (every step in 0..latest { was_left_behind(ended, step) }) and every at in 0..count - 1 {
+      step = ended[at].record.position.step_index
+      ended[at].ending is not :aborted
+        and (step < latest or (step == latest and ended[at].ending is :retried))
+    }
+  }
+
+  if count > 1 { steps_so_far(ended, count - 1) }
 }

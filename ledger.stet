@@ -39,6 +39,13 @@ pub type Ledger {
     every check in attempt.record.checks { has_its_times(check) }
   }
 
+  // A check is only cut off by its action's failure, or by its attempt's end.
+  claim if @open is some(record) and record.action.outcome is :ok {
+    every check in record.checks {
+      check.state is not :never_ran and check.state is not :discarded
+    }
+  }
+
   // Steps run in order.
   claim if @open is some(record) { comes_next(@ended, @ended.size, record.position) }
   claim every at, attempt in @ended { comes_next(@ended, at, attempt.record.position) }
@@ -53,6 +60,11 @@ pub fn Ledger.new() -> Ledger { Ledger {} }
 // The attempt that follows those that have ended, or none after an abort. It may be past the
 // runbook's last step.
 pub fn Ledger.next_position(self) -> Position? {
+  claim match result {
+    some(position) => comes_next(@ended, @ended.size, position)
+    none => @ended.last() is some(last) and last.ending is :aborted
+  }
+
   last = @ended.last() else return Position { step_index: 0, number: 1 }
   position_after(last.record.position, last.ending)
 }
@@ -225,11 +237,28 @@ fn cut_off(check: CheckRecord) -> CheckRecord {
   }
 }
 
-pub fn Ledger.open_record(self) -> AttemptRecord { @open else panic("no attempt is open") }
+pub fn Ledger.open_record(self) -> AttemptRecord {
+  claim @open == result
 
-pub fn Ledger.open_status(self) -> Status { (@open else panic("no attempt is open")).status() }
+  @open else panic("no attempt is open")
+}
+
+pub fn Ledger.open_status(self) -> Status {
+  claim @open is some(record) and match result {
+    :passed => is_verified(record)
+    :failed => has_failure(record)
+    :pending => not is_verified(record) and not has_failure(record)
+  }
+
+  // An operator is never left waiting for an attempt that has nothing more to come.
+  claim if result is :pending { @has_unfinished_checks() }
+
+  (@open else panic("no attempt is open")).status()
+}
 
 pub fn Ledger.has_unfinished_checks(self) -> Bool {
+  claim result == (@open is some(record) and any check in record.checks { is_live(check) })
+
   @open is some(record) and record.checks.any(check => check.state is :waiting | :running)
 }
 
@@ -328,6 +357,10 @@ spec fn finishes_at(before: CheckRecord, after: CheckRecord, now: Elapsed) -> Bo
 
 spec fn is_verified(record: AttemptRecord) -> Bool {
   record.action.outcome is :ok and every check in record.checks { check.state is :passed }
+}
+
+spec fn has_failure(record: AttemptRecord) -> Bool {
+  record.action.outcome is :failed(_) or any check in record.checks { check.state is :failed(_) }
 }
 
 spec fn is_live(check: CheckRecord) -> Bool { check.state is :waiting | :running }

@@ -35,7 +35,9 @@ type Check { name: Text, delay: Delay, probe: later fn() -> Outcome }
 
 fn Check.run(self) -> Outcome { @probe() }
 
+// No other code runs a check, or says what its result was.
 claim never uses Check.run except [run_if_allowed]
+claim never uses Journal.finish_check except [run_if_allowed]
 
 // Registers a check. It runs once, in a task of its own, `after` this long from the action's end.
 // If it panics or is stopped, it has failed, and the runbook goes on.
@@ -137,11 +139,20 @@ fn verify(check: Check, id: CheckId, origin: MonotonicTime) {
   }
 }
 
-// Nothing waits between the ledger's answer and the check's start, so the attempt can't end in
-// between.
 fn run_if_allowed(check: Check, id: CheckId, origin: MonotonicTime) -> Permission {
   claim before Check.run(_) {
     last Journal.start_check(asked, _) returned :granted and asked == id
+  }
+
+  // Nothing waits between the ledger's answer and the check's start, so the attempt can't end in
+  // between.
+  claim never uses tasks except [check, tasks.is_canceled]
+  claim Check.run.calls.size <= 1
+  claim before Journal.start_check(_, now) { last since(origin) returned time and time == now }
+
+  // The ledger hears the check's own answer.
+  claim before Journal.finish_check(finished, outcome, _) {
+    finished == id and last Check.run(_) returned answer and answer == outcome
   }
 
   permission = Journal.start_check(id, since(origin))
@@ -155,7 +166,11 @@ fn run_if_allowed(check: Check, id: CheckId, origin: MonotonicTime) -> Permissio
   :granted
 }
 
-fn since(origin: MonotonicTime) -> Elapsed { Clock.monotonic() - origin }
+fn since(origin: MonotonicTime) -> Elapsed {
+  claim last Clock.monotonic() returned now and result == now - origin
+
+  Clock.monotonic() - origin
+}
 
 // One attempt at a step. A program doesn't compile if it could drop one, or end one twice.
 //

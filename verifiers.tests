@@ -252,6 +252,26 @@ test "a check that ignores its cancel can't answer for the next attempt" {
   expect endings(report) == [:retried, :aborted] and report.attempts[1].ended_at == 70s
 }
 
+test "run returns only once a check that ignores its cancel has ended" {
+  sim.set_max_delay(0ms)
+  began = Clock.monotonic()
+  report = run(
+    () => [
+      step_checked_by(() => {
+        _ = tasks.uncanceled(1h, () => tasks.sleep(1m))
+        :ok
+      }),
+    ],
+    attempt => {
+      _ = attempt.wait(10s)
+      attempt.skip("not needed")
+    },
+  )
+
+  expect states(report) == [[:discarded]] and report.attempts[0].ended_at == 10s
+  expect Clock.monotonic() - began == 1m
+}
+
 test "a check that panics has failed, and the others go on" {
   sim.allow_panics(1)
   delay = each(0s, 5s)
@@ -480,18 +500,53 @@ test "a stale check that panics as it's canceled is discarded like any other" {
   expect states(report) == [[:discarded], [:passed]]
 }
 
-test "an ended attempt's checks don't keep the runbook waiting" {
+type GiveUp = retry | skip | abort
+
+fn give_up_by(choice: GiveUp, take attempt: Attempt) {
+  match choice {
+    :retry => attempt.retry()
+    :skip => attempt.skip("not needed")
+    :abort => attempt.abort()
+  }
+}
+
+test "however an attempt ends, its checks don't keep the runbook waiting" {
   sim.set_max_delay(0ms)
   probes = [Probe { name: "running", delay: 0s, takes: 1h }, Probe { name: "waiting", delay: 1h }]
   patience = each(none, some(10s))
+  choice = each(GiveUp.all)
   began = Clock.monotonic()
-  _ = run(
+  report = run(
     () => [checked_step(probes)],
     attempt => {
       if patience is some(timeout) { _ = attempt.wait(timeout) }
-      attempt.abort()
+      give_up_by(if attempt.record().position.number == 1 { choice } else { :abort }, attempt)
     },
   )
 
-  expect Clock.monotonic() - began == 2s + (patience else 0s)
+  expect report.attempts.size == if choice is :retry { 2 } else { 1 }
+  expect Clock.monotonic() - began == (2s + (patience else 0s)) * report.attempts.size
+}
+
+test "a running check is canceled as its attempt ends, and not when the runbook does" {
+  sim.set_max_delay(0ms)
+  choice = each(GiveUp.retry, GiveUp.skip)
+  began = Clock.monotonic()
+  _ = run(
+    () => [
+      step_checked_by(() => {
+        end = tasks.sleep(1h)
+        Site.note("{end} at {Clock.monotonic() - began}")
+        :ok
+      }),
+      plain_step("switch"),
+    ],
+    attempt => {
+      is_first = attempt.record().position == Position { step_index: 0, number: 1 }
+      _ = tasks.sleep(10s)
+      give_up_by(if is_first { choice } else { :abort }, attempt)
+    },
+  )
+
+  expect Site.lines().has("canceled at 10s")
 }

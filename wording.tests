@@ -1,4 +1,4 @@
-import ./records { AttemptRecord, Outcome, Position }
+import ./records { AttemptRecord, CheckState, Outcome, Position }
 
 fn attempt(number: Int, outcome: Outcome, checks: [CheckRecord], ending: Ending) -> EndedAttempt {
   EndedAttempt {
@@ -59,4 +59,50 @@ test "no name, reason or failure can add a line to a report" {
   }
 
   expect report_text(report).lines().size == 6
+}
+
+fn last_line(conclusion: Conclusion) -> Text {
+  report = Report { started_at: Moment.epoch(), conclusion, attempts: [], not_reached: [] }
+  "{report}".cut_last('\n').1 else panic("the report has just one line")
+}
+
+test last_line {
+  :completed           => "Runbook completed"
+  :finished_with_skips => "Runbook finished, with skipped steps"
+  :aborted             => "Runbook aborted"
+  :interrupted         => "Runbook interrupted"
+}
+
+test "only a runbook that completed is said to have" {
+  conclusion = each(Conclusion.all)
+  expect last_line(conclusion).contains("completed") == (conclusion is :completed)
+}
+
+test "only a check that passed is said to have" {
+  state = each(CheckState.waiting, :running, :passed, :failed("no"), :never_ran, :discarded)
+  text = check_text(CheckRecord { name: "port", delay: 0s, earliest: 0s, state })
+  expect text.contains("passed") == (state is :passed)
+}
+
+test "a check that was stopped before it started isn't said to have run" {
+  state = CheckState.failed("it was stopped")
+  check = CheckRecord { name: "port", delay: 1m, earliest: 1m, state, finished_at: 2s }
+  expect check_text(check) == "check port: due at 60.000s, failed: it was stopped"
+}
+
+test "a failure can't redraw the terminal" {
+  control = each("\r", "\u{8}", "\u{1b}", "\u{85}", "\u{2028}", "\u{202e}")
+  expect not action_text(attempt(1, :failed("no{control}"), [], :aborted).record.action)
+    .contains(control)
+}
+
+test "a long failure is shown in full" {
+  output = "x".repeat(1_000_000)
+  expect action_text(attempt(1, :failed(output), [], :aborted).record.action).ends_with(output)
+}
+
+test time_text {
+  999us  => "0.000s"
+  1.007s => "1.007s"
+  100h   => "360000.000s"
 }

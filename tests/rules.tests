@@ -2,7 +2,9 @@
 // they see, and the rules and the report are judged against those notes alone.
 
 import tasks
-import verifiers { Attempt, CheckState, Checks, Ending, Outcome, Report, Step }
+import verifiers {
+  Attempt, CheckState, Checks, EndedAttempt, Ending, Outcome, Report, Step, Verdict,
+}
 
 // There are few lengths, so that a check is often due at the moment when the operator acts.
 table Span | time: Duration {
@@ -102,7 +104,12 @@ fn operate(runbook: Int, plans: [AttemptPlan], take attempt: Attempt) {
   plan = plan_of(plans, number)
   match plan.patience {
     :sleep(span) => _ = tasks.sleep(span.time)
-    :wait(span) => _ = attempt.wait(span.time)
+    :wait(span) => {
+      deadline = Clock.monotonic() + span.time
+      verdict = attempt.wait(span.time)
+      expect verdict == verdict_seen(Witness.sightings(runbook), number, plan)
+      expect verdict is not :pending or Clock.monotonic() >= deadline
+    }
     :wait_for_all => {
       verdict = attempt.wait_for_all()
       is_sound = not plan.action_fails and plan.checks.all(check => check.passes)
@@ -134,6 +141,17 @@ fn every_passed(seen: [Sighting], attempt: Int, plan: AttemptPlan) -> Bool {
   true
 }
 
+fn verdict_seen(seen: [Sighting], attempt: Int, plan: AttemptPlan) -> Verdict {
+  if plan.action_fails { return :failed }
+  for index, check in plan.checks {
+    if not check.passes and find(seen, :check_answered(attempt, index)) is not none {
+      return :failed
+    }
+  }
+
+  if every_passed(seen, attempt, plan) { :passed } else { :pending }
+}
+
 fn give_up(runbook: Int, number: Int, choice: Choice, take attempt: Attempt) {
   match choice {
     :retry => {
@@ -154,6 +172,7 @@ fn give_up(runbook: Int, number: Int, choice: Choice, take attempt: Attempt) {
 fn find(seen: [Sighting], event: Event) -> Int? { seen.find_where(each => each.event == event) }
 
 fn run_and_judge(runbook: Int, plans: [AttemptPlan]) {
+  origin = Clock.monotonic()
   report = verifiers.run(
     () => List.filled_by(step_count, step => Step {
       name: "step {step}",
@@ -169,8 +188,12 @@ fn run_and_judge(runbook: Int, plans: [AttemptPlan]) {
     plan = plan_of(plans, number)
     end = find(seen, :ended(number, attempt.ending)) else panic("the report has the wrong ending")
     expect attempt.record.checks.size == plan.checks.size
+    expect attempt.record.action.outcome == outcome_of(not plan.action_fails)
+    judge_times(seen[..end + 1], origin, number, attempt)
     for index, check in plan.checks {
       judge_start(seen, number, index, plan, end)
+      expect attempt.record.checks[index].name == "{index}"
+      expect attempt.record.checks[index].delay == check.delay.time
       expect attempt.record.checks[index].state == state_seen(seen[..end], number, index, check)
     }
   }
@@ -186,6 +209,30 @@ fn judge_order(seen: [Sighting], report: Report) {
   }
 
   expect is_aborted or step == step_count
+  has_skips = seen.any(sighting => sighting.event is :ended(_, :skipped(_)))
+  expect report.conclusion
+    == if is_aborted { :aborted } else if has_skips { :finished_with_skips } else { :completed }
+  expect report.not_reached == List
+    .filled_by(step_count, n => "step {n}")
+    .filter(name => not report.attempts.any(attempt => attempt.record.step == name))
+}
+
+fn time_of(seen: [Sighting], origin: MonotonicTime, event: Event) -> Duration? {
+  seen[try find(seen, event)].at - origin
+}
+
+// The report has each time that was seen up to the attempt's end, and no other.
+fn judge_times(seen: [Sighting], origin: MonotonicTime, number: Int, attempt: EndedAttempt) {
+  action = attempt.record.action
+  step = attempt.record.position.step_index
+  expect time_of(seen, origin, :action_began(number, step)) == action.started_at
+  expect time_of(seen, origin, :action_ended(number)) == action.ended_at
+  expect time_of(seen, origin, :ended(number, attempt.ending)) == attempt.ended_at
+  for index, check in attempt.record.checks {
+    expect check.earliest == action.ended_at + check.delay
+    expect check.started_at == time_of(seen, origin, :check_began(number, index))
+    expect check.finished_at == time_of(seen, origin, :check_answered(number, index))
+  }
 }
 
 // A check begins at most once, after its delay and before its attempt's end.

@@ -1,6 +1,7 @@
 // Runs generated runbooks with generated operators. The actions, checks and operators note what
 // they see, and the rules and the report are judged against those notes alone.
 
+import runs
 import tasks
 import verifiers {
   Attempt, CheckState, Checks, EndedAttempt, Ending, Outcome, Report, Step, Verdict,
@@ -49,6 +50,7 @@ type Event =
   | action_ended(Int)
   | check_began(Int, Int)
   | check_answered(Int, Int)
+  | checks_stopped(Int)
   | ended(Int, Ending)
 
 data Sighting { event: Event, at: MonotonicTime }
@@ -256,7 +258,7 @@ fn state_seen(before_end: [Sighting], attempt: Int, index: Int, check: CheckPlan
 
 test "the rules hold, and the report says what happened" (plans: Plans) { run_and_judge(0, plans) }
 
-// A panic in a check's task rightly fails a check whose plan says that it passes. So these two
+// A panic in a check's task rightly fails a check whose plan says that it passes. So these
 // leave out that fault, and the last test is for it.
 test "they hold for two runbooks at once, in any order of tasks" (first: Plans, second: Plans) {
   simulate(except: [:task_panic], () => {
@@ -278,6 +280,48 @@ test "they hold when a retry comes just as checks are due to start and to answer
   }
 
   simulate(except: [:task_panic], () => run_and_judge(0, [racing, racing, racing]))
+}
+
+// Stops a step's checks after a while, and then tries to complete it.
+fn stop_and_judge(checks: CheckPlans, patience: Span) {
+  plans = [AttemptPlan { ..plan_of([], 0), checks }]
+  report = verifiers.run(
+    () => [Step { name: "step", action: list => act(0, plans, 0, edit list) }],
+    attempt => {
+      _ = tasks.sleep(patience.time)
+      Witness.see(0, :checks_stopped(0))
+      runs.stop_all()
+      _ = attempt.wait_for_all()
+      if attempt.complete() is :refused(unverified) { unverified.abort() }
+    },
+  )
+
+  seen = Witness.sightings(0)
+  before_stop = seen[..find(seen, :checks_stopped(0)) else panic("nothing was stopped")]
+  expect (report.conclusion is :completed) == every_passed(before_stop, 0, plans[0])
+  for index, check in checks {
+    answer = Event.check_answered(0, index)
+    expect report.attempts[0].record.checks[index].state
+      == if check.passes {
+        if find(before_stop, answer) is none { :failed("it was stopped") } else { :passed }
+      } else {
+        :failed(if find(seen, answer) is none { "it was stopped" } else { "no" })
+      }
+  }
+}
+
+test "no check passes once it has been stopped" (checks: CheckPlans, patience: Span) {
+  simulate(except: [:task_panic], () => stop_and_judge(checks, patience))
+}
+
+test "none does when the stop comes just as checks are due to start and to answer" {
+  checks = [
+    CheckPlan { delay: :short, takes: :instant, passes: true, ignores_cancel: false },
+    CheckPlan { delay: :instant, takes: :short, passes: true, ignores_cancel: false },
+    CheckPlan { delay: :instant, takes: :short, passes: true, ignores_cancel: true },
+  ]
+
+  simulate(except: [:task_panic], () => stop_and_judge(checks, :short))
 }
 
 // The places are named, since a search also puts a second panic in the handler that records the

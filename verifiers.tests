@@ -317,6 +317,63 @@ test "a deadline stops a runbook whose operator always retries, and the report i
   expect endings(report) == [:retried] and states(report) == [[:discarded, :never_ran]]
 }
 
+test "a runbook that's already canceled starts nothing" {
+  report = tasks.limit_waits(1s, () => {
+    _ = tasks.sleep(1m)
+    run(three_steps, complete_or_abort)
+  })
+
+  expect Site.lines().is_empty() and report.attempts.is_empty()
+  expect report.conclusion == :interrupted and report.not_reached == ["drain", "restart", "switch"]
+}
+
+test "after a cancel the open attempt can be completed, and no other step starts" {
+  is_last_step = each(false, true)
+  report = tasks.limit_waits(
+    1m,
+    () => run(
+      () => three_steps().first_items(if is_last_step { 1 } else { 3 }),
+      attempt => {
+        expect tasks.sleep(1h) is :timed_out
+        complete_or_abort(attempt)
+      },
+    ),
+  )
+
+  expect Site.lines() == ["drain"] and endings(report) == [:completed]
+  expect report.conclusion == if is_last_step { :completed } else { :interrupted }
+}
+
+test "an action that holds off a cancel until it's done has succeeded" {
+  report = tasks.limit_waits(
+    1s,
+    () => run(
+      () => [
+        Step {
+          name: "drain",
+          action: _ => {
+            _ = tasks.uncanceled(1m, () => tasks.sleep(2s))
+            :ok
+          },
+        },
+      ],
+      complete_or_abort,
+    ),
+  )
+
+  expect endings(report) == [:completed]
+}
+
+test "a canceled runbook keeps its report, even if a check panics as it's canceled" {
+  sim.allow_panics(1)
+  (report, _) = tasks.race(
+    () => run(() => [step_checked_by(panic_if_canceled)], complete_or_abort),
+    () => tasks.sleep(1m),
+  )
+
+  expect states(report) == [[:discarded]] and report.conclusion == :aborted
+}
+
 test "an action that was cut short hasn't succeeded, whatever it says" {
   outcome = each(Outcome.ok, Outcome.failed("no answer"))
   report = tasks.limit_waits(1s, () => run(() => [plain_step("drain", outcome)], complete_or_abort))
@@ -439,6 +496,21 @@ test "the report says when a check started, and when it panicked" {
   expect check.state == :failed("it panicked")
     and check.started_at == 2s
     and check.finished_at == 5s
+}
+
+test "a stop doesn't reach the next attempt's checks" {
+  report = run(
+    () => [checked_step([Probe { name: "port", delay: 0s, takes: 1m }])],
+    attempt => {
+      if attempt.record().position.number > 1 { return complete_or_abort(attempt) }
+      _ = attempt.wait(1s)
+      runs.stop_all()
+      expect attempt.wait() == :failed
+      attempt.retry()
+    },
+  )
+
+  expect states(report) == [[:failed("it was stopped")], [:passed]]
 }
 
 test "a check that had passed before the stop still has" {

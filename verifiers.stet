@@ -42,6 +42,15 @@ claim never uses Journal.finish_check except [run_if_allowed]
 // Registers a check. It runs once, in a task of its own, `after` this long from the action's end.
 // If it panics or is stopped, it has failed, and the runbook goes on.
 pub fn Checks.add(edit self, take name: Text, after: Delay, take probe: later fn() -> Outcome) {
+  // No check is dropped or merged with another, and its delay is kept exactly.
+  claim @list.size == old @list.size + 1
+    and @list.last() is some(added)
+    and added.name == old name
+    and added.delay == after
+  claim every at, check in old @list {
+    @list[at].name == check.name and @list[at].delay == check.delay
+  }
+
   @list.push(Check { name, delay: after, probe })
 }
 

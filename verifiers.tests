@@ -169,6 +169,37 @@ test "each check waits its own delay from the action's end, and not for the othe
   ]
 }
 
+test "a delay is kept exactly, and neither a check nor a wait has a time limit of its own" {
+  sim.set_max_delay(0ms)
+  delay = each(1us, 1500us, 24h * 400)
+  waits_for_all = each(false, true)
+  report = run(
+    () => [checked_step([Probe { name: "replica", delay, takes: 24h * 400 }])],
+    attempt => {
+      expect (if waits_for_all { attempt.wait_for_all() } else { attempt.wait() }) == :passed
+      complete_or_abort(attempt)
+    },
+  )
+
+  check = report.attempts[0].record.checks[0]
+  expect check.delay == delay and check.earliest == 2s + delay
+  expect check.started_at is some(start) and check.earliest <= start <= check.earliest + 1ms
+}
+
+test "two checks with the same name both count" {
+  sound = Probe { name: "port", delay: 1s }
+  broken = Probe { ..sound, outcome: :failed("refused") }
+  report = run(
+    () => [checked_step([sound, broken, sound])],
+    attempt => {
+      _ = attempt.wait_for_all()
+      complete_or_abort(attempt)
+    },
+  )
+
+  expect states(report) == [[:passed, :failed("refused"), :passed]]
+}
+
 test "a step can't be completed early, and can be once its checks have passed" {
   report = run(
     () => [checked_step([Probe { name: "empty", delay: 30s }])],

@@ -89,7 +89,27 @@ test "a runbook with no steps completes" {
   expect report.conclusion == :completed and report.attempts.is_empty()
 }
 
-test "a blank text isn't a reason" { expect Reason.of(each("", " \n")) is none }
+test "a blank text isn't a reason" {
+  expect Reason.of(each("", " \n", "\u{a0}", "\u{200b}")) is none
+}
+
+test "skipping with a blank reason panics, and doesn't move on" {
+  sim.allow_panics(1)
+  reason = each("", " \n")
+  expect tasks.isolated(
+    () => run(three_steps, attempt => attempt.skip(reason))
+  ) fails tasks.StopReport { .. }
+  expect Site.lines() == ["drain"]
+}
+
+test "the steps are asked for once, so the report is of those that ran" {
+  _ = run(() => {
+    Site.note("asked")
+    [plain_step("drain")]
+  }, complete_or_abort)
+
+  expect Site.lines() == ["asked", "drain"]
+}
 
 data Probe { name: Text, delay: Delay, takes: Duration = 0s, outcome: Outcome = :ok }
 
@@ -427,6 +447,28 @@ test "an operator can wait for the checks or for a person, and that cancels no c
   expect states(report) == [[:passed]] and report.attempts[0].ended_at >= 62s
 }
 
+test "several tasks can wait for one attempt, and each hears when its own wait is over" {
+  sim.set_max_delay(0ms)
+  probes = [
+    Probe { name: "port", delay: 1s, outcome: :failed("refused") },
+    Probe { name: "replica", delay: 1m },
+  ]
+
+  began = Clock.monotonic()
+  _ = run(
+    () => [checked_step(probes)],
+    attempt => {
+      heard = tasks.map_index(4, n => {
+        verdict = if n % 2 == 0 { attempt.wait_for_all(1h) } else { attempt.wait(1h) }
+        "{verdict} at {Clock.monotonic() - began}"
+      })
+
+      expect heard == ["failed at 62s", "failed at 3s", "failed at 62s", "failed at 3s"]
+      attempt.abort()
+    },
+  )
+}
+
 test "an operator can wait for every outcome after a failure" {
   probes = [
     Probe { name: "port", delay: 1s, outcome: :failed("refused") },
@@ -566,11 +608,12 @@ test "a check's own time limit isn't a stop" {
 }
 
 test "an operator that polls without waiting doesn't starve the checks" {
+  timeout = each(0s, -1s)
   report = run(
     () => [checked_step([Probe { name: "port", delay: 0s }])],
     attempt => {
       for _ in 0..1000 {
-        if attempt.wait(0s) is not :pending { break }
+        if attempt.wait(timeout) is not :pending { break }
       }
 
       if attempt.complete() is :refused(unverified) { unverified.abort() }

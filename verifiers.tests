@@ -84,6 +84,10 @@ test "an attempt ends when its operator ends it, even if its action failed" {
   expect report.attempts[0].ended_at == 62s
 }
 
+test "no time comes before the runbook's start" {
+  expect Elapsed.of(0s) == 0s and Elapsed.of(-1us) is none
+}
+
 test "a runbook with no steps completes" {
   report = run(() => [], complete_or_abort)
   expect report.conclusion == :completed and report.attempts.is_empty()
@@ -569,6 +573,14 @@ test "the report says when a check started, and when it panicked" {
   expect check.state == :failed("it panicked")
     and check.started_at == 2s
     and check.finished_at == 5s
+}
+
+test "a check that panics has failed, even if its task panics again as it records that" {
+  sim.allow_panics(1)
+  simulate(replay: "task_panic(Journal.fail_unfinished_check, 1)", () => {
+    report = run(() => [step_checked_by(() => panic("a bug in the check"))], complete_or_abort)
+    expect states(report) == [[:failed("it panicked")]] and endings(report) == [:aborted]
+  })
 }
 
 test "a stop doesn't reach the next attempt's checks" {

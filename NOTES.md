@@ -20,13 +20,17 @@
 ## Other rules
 - A check runs once in each attempt. It isn't polled, and has no time limit but the operator's.
 - A check whose task panics or is stopped has failed, even if it goes on to say `:ok`, and the
-  runbook goes on. A panic in an action or in the operator is the caller's own, as in any call, and
-  `run` then returns no report.
+  runbook goes on. One that holds off its stop counts as running until it ends, and can't pass.
+- A panic in an action or in the operator is the caller's own, as in any call, and `run` then
+  returns no report.
+- Two checks may have the same name, and both count.
+- `run` calls its `steps` function once.
 - The operator gets an attempt only after its action has ended, so two actions never overlap.
 - A negative delay is the caller's mistake, and panics. `Delay.of` returns none for one.
 - If the task that called `run` is canceled, the operator still ends the open attempt, and no other
   starts. If steps were left to do, the report says `interrupted`, unless the operator aborted. An
-  action that was cut short has failed, even if it said `:ok`.
+  action that was cut short has failed, even if it said `:ok`. One that held off the cancel until
+  it was done keeps its outcome.
 - A check that ignores its cancel doesn't hold up the next attempt, but `run` returns only once it
   has ended.
 - A runbook with a skipped step is reported as `finished_with_skips`, and never as `completed`.

@@ -69,18 +69,50 @@ it, run `stet build demo/main.stet -o tmp/demo`.
 
 The ledger (ledger.stet) decides what may happen, and keeps the record. For any calls, at any times:
 
-- A check's earliest time is at or after its action's end plus its delay. It's allowed to start
-  exactly when that delay has passed, its action succeeded, its attempt is still open, and it's
-  still waiting.
+- A check's earliest time is its action's end plus its delay, and never before that end. It's
+  allowed to start exactly when that delay has passed, its action succeeded, its attempt is still
+  open, and it's still waiting.
 - A step can be completed exactly when its action succeeded and every check of that attempt passed.
+- An attempt has failed exactly when its action or a check has. One that's pending always has a
+  check that's waiting or running.
 - Once an attempt has ended, its checks are refused, and their results change nothing.
 - An attempt that has ended has one ending, and its record never changes.
 - Attempts follow the steps' order, and none follows an abort.
-- The report holds every ended attempt, and says `completed` only if every step has a verified one.
+- An attempt's end, and a check's start and finish, are recorded as the times that the ledger was
+  given. Every check that passed or failed has a finish, and no other does.
+- The report holds every ended attempt, and `not_reached` is just the steps that had none. Its
+  conclusion is the one that the attempts' endings call for, and is `completed` only if every step
+  has a verified attempt.
 
-The compiler refuses an operator that could drop an attempt, or end one twice.
+Of the code that feeds the ledger (verifiers.stet):
 
-The code around the ledger is only tested: reading the clock, passing on each registered check and
-its result, running just the steps and checks that the ledger allows, waiting, cancels, panics and
-the report's text. The tests include generated runbooks and operators under many orders of tasks,
-and runs of 20,000 steps and of 20,000 checks on the real clock.
+- `checks.add` adds a check with its name and exact delay, and keeps those that came before.
+- A check runs only after the ledger has allowed it, once for each such answer, and for a time that
+  was read from the clock. In between, the package doesn't sleep or wait for a task.
+- A result that's recorded for a check is the one that it returned. A panic or a stop is recorded by
+  other code, which can only fail a check.
+
+The proofs don't say that a call returns, or that a check ever starts. They assume that each task
+has sole use of the ledger during a call. The last two also assume that a check doesn't call back
+into this package, so they don't cover one that runs a runbook of its own.
+
+## What's checked
+
+The compiler refuses an operator that could drop an attempt, put it aside or end it twice.
+test/misuse.sh gives it such operators, to see that it still does.
+
+A negative delay and a blank reason are checked at run time, and panic.
+
+## What's only tested
+
+- Timing the action, and passing its outcome and its list of checks to the ledger.
+- Running the step that the ledger names next, and ending an attempt as the operator asked.
+- Starting each check once it's due, and canceling it when its attempt ends.
+- Failing a check that panics or is stopped, and going on with the runbook.
+- Waking an operator that waits, and what `wait` and `wait_for_all` return.
+- What a canceled runbook does.
+- The report's text.
+
+Generated runbooks and operators run under many orders of tasks, and each state, time, verdict and
+conclusion is compared with what the actions and checks saw (tests/rules.tests). test/large.stet
+runs 20,000 steps, and 20,000 checks, on the real clock.

@@ -87,14 +87,16 @@ The ledger (ledger.stet) decides what may happen, and keeps the record. For any 
 Of the code that feeds the ledger (verifiers.stet):
 
 - `checks.add` adds a check with its name and exact delay, and keeps those that came before.
-- A check runs only after the ledger has allowed it, once for each such answer, and for a time that
-  was read from the clock. In between, the package doesn't sleep or wait for a task.
+- A check runs if and only if the ledger allows it, once for each such answer. The ledger is asked
+  with a time that was read from the clock, and the package doesn't sleep or wait for a task between
+  its answer and the check's start.
 - A result that's recorded for a check is the one that it returned. A panic or a stop is recorded by
   other code, which can only fail a check.
 
-The proofs don't say that a call returns, or that a check ever starts. They assume that each task
-has sole use of the ledger during a call. The last two also assume that a check doesn't call back
-into this package, so they don't cover one that runs a runbook of its own.
+The proofs don't say that a call returns, or that a check's task ever asks the ledger. They assume
+that each task has sole use of the ledger during a call. The last two stop at `Check.run`, the one
+line that calls your function. They also assume that a check doesn't call back into this package, so
+they don't cover one that runs a runbook of its own.
 
 ## What's checked
 
@@ -107,6 +109,7 @@ A negative delay and a blank reason are checked at run time, and panic.
 
 - Timing the action, and passing its outcome and its list of checks to the ledger.
 - Running the step that the ledger names next, and ending an attempt as the operator asked.
+- That what runs for a check is the function that was registered, called once.
 - Starting each check once it's due, and canceling it when its attempt ends.
 - Failing a check that panics or is stopped, and going on with the runbook.
 - Waking an operator that waits, and what `wait` and `wait_for_all` return.

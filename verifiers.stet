@@ -153,6 +153,9 @@ fn run_if_allowed(check: Check, id: CheckId, origin: MonotonicTime) -> Permissio
     last Journal.start_check(asked, _) returned :granted and asked == id
   }
 
+  claim last Journal.start_check(_, _) returned answer and answer == result
+  claim if result is :granted { Check.run called }
+
   // Nothing waits between the ledger's answer and the check's start, so the attempt can't end in
   // between.
   claim never uses tasks except [check, tasks.is_canceled]

@@ -382,6 +382,30 @@ test "a runbook that's already canceled starts nothing" {
   expect report.conclusion == :interrupted and report.not_reached == ["drain", "restart", "switch"]
 }
 
+test "a cancel that comes while an action is busy stops the runbook" {
+  ctrl_c = tasks.Notify.new()
+  report = tasks.cancel_when(
+    () => {
+      _ = tasks.sleep(1s)
+      run(() => [busy_step(ctrl_c), plain_step("restart")], complete_or_abort)
+    },
+    () => { _ = ctrl_c.wait() },
+  )
+
+  expect Site.lines().is_empty() and report.not_reached == ["restart"]
+}
+
+// Its action sets off a cancel, and never waits.
+fn busy_step(ctrl_c: tasks.Notify) -> Step {
+  Step {
+    name: "drain",
+    action: _ => {
+      ctrl_c.wake_all()
+      :ok
+    },
+  }
+}
+
 test "after a cancel the open attempt can be completed, and no other step starts" {
   is_last_step = each(false, true)
   report = tasks.limit_waits(
@@ -633,6 +657,31 @@ test "an operator that polls without waiting doesn't starve the checks" {
   )
 
   expect endings(report) == [:completed]
+}
+
+test "nor does one that goes on waiting after a failure" {
+  report = run(
+    () => [
+      Step {
+        name: "restart",
+        action: checks => {
+          checks.add("port", after: 0s, () => :failed("refused"))
+          checks.add("replica", after: 0s, () => {
+            for _ in 0..10 { _ = tasks.sleep(0s) }
+            :ok
+          })
+
+          :ok
+        },
+      },
+    ],
+    attempt => {
+      for _ in 0..1000 { _ = attempt.wait(1s) }
+      attempt.abort()
+    },
+  )
+
+  expect states(report) == [[:failed("refused"), :passed]]
 }
 
 test "a stale check that panics as it's canceled is discarded like any other" {

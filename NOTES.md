@@ -31,6 +31,8 @@
   starts. If steps were left to do, the report says `interrupted`, unless the operator aborted. An
   action that was cut short has failed, even if it said `:ok`. One that held off the cancel until
   it was done keeps its outcome.
+- Tasks take turns, so an action, check or operator that computes or blocks holds up the others. A
+  signal or another task's cancel that comes meanwhile is heard before the next attempt starts.
 - A check that ignores its cancel doesn't hold up the next attempt, but `run` returns only once it
   has ended.
 - A runbook with a skipped step is reported as `finished_with_skips`, and never as `completed`.

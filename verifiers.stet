@@ -80,6 +80,7 @@ pub fn run(steps: scope fn() -> List<Step>, operate: scope fn(take Attempt)) -> 
     runs.scope(() => {
       runbook = steps()
       while Journal.next_position() is some(next) and runbook.get(next.step_index) is some(step) {
+        give_way()
         if tasks.is_canceled() { break }
         operate(begin_attempt(step, origin))
       }
@@ -87,6 +88,12 @@ pub fn run(steps: scope fn() -> List<Step>, operate: scope fn(take Attempt)) -> 
       Journal.report(runbook.map(step => step.name), started_at)
     })
   }
+}
+
+// Lets other tasks run, since a cancel can't arrive until they do, and the caller's code may never
+// wait. The first sleep lets a signal or a timer wake its task, and the second lets that task run.
+fn give_way() {
+  for _ in 0..2 { _ = tasks.sleep(0s) }
 }
 
 fn begin_attempt(step: Step, origin: MonotonicTime) -> Attempt {
@@ -219,8 +226,8 @@ pub fn Attempt.wait_for_all(self, timeout: Duration = forever) -> Verdict uses t
 }
 
 fn Attempt.wait_until(self, timeout: Duration, is_over: nonblocking fn() -> Bool) -> Verdict {
-  // A wait with no time lets no other task run, so a loop that polled would starve the checks.
-  if timeout <= 0s { _ = tasks.sleep(0s) }
+  // The wait below may end at once, and a loop around this mustn't starve the checks.
+  give_way()
 
   if not @check_finished.wait_until(timeout, is_over) {
     return if tasks.is_canceled() { :canceled } else { :pending }

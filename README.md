@@ -100,8 +100,9 @@ they don't cover one that runs a runbook of its own.
 
 ## What's checked
 
-The compiler refuses an operator that could drop an attempt, put it aside or end it twice.
-test/misuse.sh gives it such operators, to see that it still does.
+The compiler refuses an operator that could drop an attempt, put it aside or end it twice, and an
+action that copies its `Checks`, so pass that to a helper with `edit`. test/misuse.sh gives it such
+code, to see that it still does.
 
 A negative delay and a blank reason are checked at run time, and panic.
 

@@ -28,8 +28,9 @@ pub type Status = records.Status
 // The action is called once for each attempt, and registers that attempt's checks.
 pub data Step { name: Text, action: later fn(edit Checks) -> Outcome }
 
-// The checks that an action has registered.
-pub type Checks { list: List<Check> }
+// The checks that an action has registered. It's unique, since a check that was added to a copy
+// would never run.
+pub unique type Checks { list: List<Check> }
 
 type Check { name: Text, delay: Delay, probe: later fn() -> Outcome }
 

@@ -36,7 +36,8 @@ type Check { name: Text, delay: Delay, probe: later fn() -> Outcome }
 
 fn Check.run(self) -> Outcome { @probe() }
 
-// No other code runs a check, or says what its result was.
+// No other code asks to start a check, runs it, or says what its result was.
+claim never uses Journal.start_check except [run_if_allowed]
 claim never uses Check.run except [run_if_allowed]
 claim never uses Journal.finish_check except [run_if_allowed]
 
@@ -161,6 +162,8 @@ fn run_if_allowed(check: Check, id: CheckId, origin: MonotonicTime) -> Permissio
     last Journal.start_check(asked, _) returned :granted and asked == id
   }
 
+  // The ledger records a check as running when it allows it, so no such answer may be passed over.
+  claim Journal.start_check.calls.size <= 1
   claim last Journal.start_check(_, _) returned answer and answer == result
   claim if result is :granted { Check.run called }
 

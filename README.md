@@ -92,11 +92,14 @@ Of the code that feeds the ledger (verifiers.stet):
   its answer and the check's start.
 - A result that's recorded for a check is the one that it returned. A panic or a stop is recorded by
   other code, which can only fail a check.
+- A failure that a check returns always reaches the ledger. A pass does exactly when its task is
+  then found not to have been stopped.
 
 The proofs don't say that a call returns, or that a check's task ever asks the ledger. They assume
-that each task has sole use of the ledger during a call. The last two stop at `Check.run`, the one
-line that calls your function. They also assume that a check doesn't call back into this package, so
-they don't cover one that runs a runbook of its own.
+that each task has sole use of the ledger during a call. The last three stop at `Check.run`, the
+line that calls your function, and at `was_stopped`, the line that asks the runtime. They also assume
+that a check doesn't call back into this package, so they don't cover one that runs a runbook of its
+own.
 
 ## What's checked
 

@@ -178,16 +178,28 @@ fn run_if_allowed(check: Check, id: CheckId, origin: MonotonicTime) -> Permissio
     finished == id and last Check.run(_) returned answer and answer == outcome
   }
 
+  // It hears every failure, and hears a pass exactly when the check hadn't been stopped by its end.
+  claim after Check.run(_) returned outcome {
+    if outcome is :ok {
+      last was_stopped() returned is_stopped and (Journal.finish_check called) != is_stopped
+    } else {
+      Journal.finish_check called
+    }
+  }
+
   permission = Journal.start_check(id, since(origin))
   if permission is not :granted { return permission }
   outcome = check.run()
 
   // A check that was stopped may say `:ok` with its work half done. It gives no result, and so it
   // fails when its run ends.
-  is_in_doubt = outcome is :ok and tasks.is_canceled()
+  is_in_doubt = outcome is :ok and was_stopped()
   if not is_in_doubt { Journal.finish_check(id, outcome, since(origin)) }
   :granted
 }
+
+// A claim can name this, and can't name `tasks.is_canceled`.
+fn was_stopped() -> Bool { tasks.is_canceled() }
 
 fn since(origin: MonotonicTime) -> Elapsed {
   claim last Clock.monotonic() returned now and result == now - origin

@@ -59,7 +59,8 @@ A check may be a closure, and may use ports and wait.
 | `abort()` | Ends the runbook. |
 
 When an attempt ends, its waiting checks are reported as `never_ran`. Its running ones are canceled,
-and reported as `discarded` whatever they go on to say.
+and reported as `discarded` whatever they go on to say. A canceled check's sleeps end at once, so one
+that polls should stop when `tasks.sleep` doesn't return `:woke`.
 
 A `Report` is plain data (records.stet), and prints as text. Its times are measured from the
 runbook's start. demo/main.stet is a longer example, with a hung check, retries and a skip. To build
@@ -97,9 +98,9 @@ Of the code that feeds the ledger (verifiers.stet):
 
 The proofs don't say that a call returns, or that a check's task ever asks the ledger. They assume
 that each task has sole use of the ledger during a call. The last three stop at `Check.run`, the
-line that calls your function, and at `was_stopped`, the line that asks the runtime. They also assume
-that a check doesn't call back into this package, so they don't cover one that runs a runbook of its
-own.
+line that calls your function, and at `was_stopped`, the line that asks the runtime. They also
+assume that a check doesn't call back into this package, so they don't cover one that runs a runbook
+of its own.
 
 ## What's checked
 
@@ -117,7 +118,8 @@ A negative delay and a blank reason are checked at run time, and panic.
 - Starting each check once it's due, and canceling it when its attempt ends.
 - Failing a check that panics or is stopped, and going on with the runbook.
 - Waking an operator that waits, and what `wait` and `wait_for_all` return.
-- What a canceled runbook does.
+- What a canceled runbook does, and that the cancel arrives even if your code never waits.
+- What a panic in an action or the operator does, and a runbook that's run inside another.
 - The report's text.
 
 Generated runbooks and operators run under many orders of tasks, and each state, time, verdict and

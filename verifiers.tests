@@ -579,6 +579,28 @@ test "a check that panics as it's stopped has failed, and the runbook goes on" {
   expect states(report) == [[:failed("it panicked")]] and endings(report) == [:aborted]
 }
 
+fn panic_in_cleanup() -> Outcome {
+  _cleanup = runs.on_exit(() => panic("a bug in the cleanup"))
+  _ = tasks.sleep(1h)
+  :ok
+}
+
+test "so has one whose cleanup panics as it's stopped" {
+  sim.allow_panics(1)
+  report = run(() => [step_checked_by(panic_in_cleanup)], stop_checks_after_100ms)
+  expect states(report) == [[:failed("it panicked")]] and endings(report) == [:aborted]
+}
+
+fn ignore_every_cancel() -> Outcome {
+  loop { _ = tasks.sleep(1s) }
+}
+
+test "so has one that goes on trying to wait, which the runtime ends with a panic" {
+  sim.allow_panics(1)
+  report = run(() => [step_checked_by(ignore_every_cancel)], stop_checks_after_100ms)
+  expect states(report) == [[:failed("it panicked")]] and endings(report) == [:aborted]
+}
+
 test "the report says when a check started, and when it panicked" {
   sim.set_max_delay(0ms)
   sim.allow_panics(1)
@@ -756,4 +778,75 @@ test "a running check is canceled as its attempt ends, and not when the runbook 
   )
 
   expect Site.lines().has("canceled at 10s")
+}
+
+test "once an action or the operator has panicked, no check or step starts" {
+  sim.allow_panics(1)
+  is_in_action = each(false, true)
+  expect tasks.isolated(
+    () => run(
+      () => [
+        Step {
+          name: "drain",
+          action: checks => {
+            checks.add("port", after: 1m, () => {
+              Site.note("port")
+              :ok
+            })
+
+            if is_in_action { panic("a bug in the action") }
+            :ok
+          },
+        },
+        plain_step("restart"),
+      ],
+      attempt => {
+        if attempt.wait(1s) is :pending { panic("a bug in the operator") }
+        complete_or_abort(attempt)
+      },
+    )
+  ) fails tasks.StopReport { .. }
+
+  _ = tasks.sleep(1h)
+  expect Site.lines().is_empty()
+}
+
+// The inner runbook's first attempt and check have the same ids as the outer one's.
+fn run_inner_runbook() -> Outcome {
+  broken = Probe { name: "inner", delay: 1s, outcome: :failed("refused") }
+  report = run(() => [checked_step([broken])], complete_or_abort)
+  expect states(report) == [[:failed("refused")]] and report.conclusion == :aborted
+  :ok
+}
+
+test "an action, a check and an operator can each run a runbook, which has its own record" {
+  report = run(
+    () => [
+      Step {
+        name: "restart",
+        action: checks => {
+          checks.add("outer", after: 1s, run_inner_runbook)
+          run_inner_runbook()
+        },
+      },
+    ],
+    attempt => {
+      _ = run_inner_runbook()
+      complete_or_abort(attempt)
+    },
+  )
+
+  expect Site.lines() == ["inner", "inner", "inner"]
+  expect states(report) == [[:passed]] and report.conclusion == :completed
+}
+
+fn start_a_run_of_its_own() -> Outcome {
+  _ = runs.start(() => Site.note("{tasks.sleep(1m)}"))
+  :ok
+}
+
+test "a run that a check starts isn't canceled with its attempt, and run waits for it" {
+  report = run(() => [step_checked_by(start_a_run_of_its_own)], complete_or_abort)
+  expect endings(report) == [:completed] and report.attempts[0].ended_at < 1m
+  expect Site.lines() == ["woke"]
 }

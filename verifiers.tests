@@ -596,7 +596,6 @@ fn ignore_every_cancel() -> Outcome {
 }
 
 test "so has one that goes on trying to wait, which the runtime ends with a panic" {
-  sim.allow_panics(1)
   report = run(() => [step_checked_by(ignore_every_cancel)], stop_checks_after_100ms)
   expect states(report) == [[:failed("it panicked")]] and endings(report) == [:aborted]
 }

@@ -1,0 +1,166 @@
+// What becomes of a runbook whose action or operator panics.
+
+import sim
+import tasks
+import verifiers { Attempt, Checks, Ending, Outcome, Report, Step }
+
+shared port Site = Diary { note, lines }
+
+type Diary { entries: List<Text> = [] }
+
+fn Diary.note(edit self, line: Str) { @entries.push(line) }
+
+fn Diary.lines(self) -> List<Text> { @entries }
+
+with Site = Diary {}
+
+fn noted(line: Str) -> Outcome {
+  Site.note(line)
+  :ok
+}
+
+fn drain(edit checks: Checks) -> Outcome {
+  checks.add("queue is empty", after: 2s, () => :ok)
+  :ok
+}
+
+// Panics on its first attempt.
+fn restart(edit checks: Checks) -> Outcome {
+  process_ids: List<Int> = if Site.lines().has("restart") { [4021] } else { [] }
+  Site.note("restart")
+  checks.add("port answers", after: 1s, () => noted("port answers"))
+  _ = tasks.sleep(3s)
+  noted("killed {process_ids[0]}")
+}
+
+fn three_steps() -> List<Step> {
+  [
+    Step { name: "drain", action: drain },
+    Step { name: "restart", action: restart },
+    Step { name: "undrain", action: _ => noted("undrain") },
+  ]
+}
+
+fn complete_or(take attempt: Attempt, give_up: fn(take Attempt)) {
+  _ = attempt.wait()
+  if attempt.complete() is :refused(unverified) { give_up(unverified) }
+}
+
+fn run_with_one_panic(give_up: scope fn(take Attempt)) -> Report {
+  sim.set_max_delay(0ms)
+  sim.allow_panics(1)
+  verifiers.run(three_steps, attempt => complete_or(attempt, give_up))
+}
+
+fn endings(report: Report) -> List<(Ending, Duration)> {
+  report.attempts.map(attempt => (attempt.ending, attempt.ended_at))
+}
+
+test "an operator can abort after an action's panic, and gets the whole report" {
+  report = run_with_one_panic(attempt => attempt.abort())
+  expect "{report}".cut('\n').1 == """
+    drain, attempt 1: completed at 2.000s
+      action: ran from 0.000s to 0.000s, succeeded
+      check queue is empty: due at 2.000s, ran from 2.000s to 2.000s, passed
+    restart, attempt 1: aborted at 5.000s
+      action: ran from 2.000s to 5.000s, failed: it panicked
+      check port answers: due at 6.000s, never ran
+    undrain: not reached
+    Runbook aborted
+    """
+  expect Site.lines() == ["restart"]
+}
+
+test "it can retry, and only the new attempt's check runs" {
+  report = run_with_one_panic(attempt => attempt.retry())
+  expect endings(report) == [(:completed, 2s), (:retried, 5s), (:completed, 9s), (:completed, 9s)]
+  expect report.conclusion == :completed
+
+  second = report.attempts[2].record
+  expect second.action.started_at == 5s and second.action.ended_at == 8s
+  expect second.checks.size == 1 and second.checks[0].started_at == 9s
+  expect Site.lines() == ["restart", "restart", "killed 4021", "port answers", "undrain"]
+}
+
+test "it can skip the step" {
+  report = run_with_one_panic(attempt => attempt.skip("restarted by hand"))
+  expect endings(report)
+    == [(:completed, 2s), (:skipped("restarted by hand"), 5s), (:completed, 5s)]
+  expect report.conclusion == :finished_with_skips and Site.lines() == ["restart", "undrain"]
+}
+
+test "an action that panics at once has failed each time, and can't be completed" {
+  sim.allow_panics(3)
+  report = verifiers.run(
+    () => [Step { name: "restart", action: _ => panic("a bug in the action") }],
+    attempt => {
+      expect attempt.wait() == :failed and attempt.wait_for_all() == :failed
+      :refused(unverified) = attempt.complete() else panic("it was completed")
+      if unverified.record().position.number < 3 { unverified.retry() } else { unverified.abort() }
+    },
+  )
+
+  expect report.attempts.map(attempt => attempt.record.position.number) == [1, 2, 3]
+  expect report.attempts.map(attempt => attempt.ending) == [:retried, :retried, :aborted]
+  for attempt in report.attempts {
+    expect attempt.record.action.outcome == :failed("it panicked")
+    expect attempt.record.checks.is_empty()
+  }
+}
+
+fn panic_if_cut_short() -> Outcome {
+  if tasks.sleep(1h) is :woke { :ok } else { panic("cut short") }
+}
+
+test "an action that panics as it's canceled is in the report" {
+  sim.set_max_delay(0ms)
+  sim.allow_panics(1)
+  cancel = each(Cancel.all)
+  report = cancel_after_10s(
+    cancel,
+    () => verifiers.run(
+      () => [
+        Step { name: "restart", action: _ => panic_if_cut_short() },
+        Step { name: "undrain", action: _ => noted("undrain") },
+      ],
+      attempt => attempt.retry(),
+    ),
+  )
+
+  expect endings(report) == [(:retried, 10s)]
+  expect report.attempts[0].record.action.outcome == :failed("it panicked")
+  expect report.not_reached == ["undrain"] and report.conclusion == :interrupted
+}
+
+type Cancel = deadline | other_task
+
+fn cancel_after_10s(cancel: Cancel, run: fn() -> Report) -> Report {
+  match cancel {
+    :deadline => tasks.limit_waits(10s, run)
+    :other_task => tasks.cancel_when(run, () => { _ = tasks.sleep(10s) })
+  }
+}
+
+fn drain_slowly(edit checks: Checks) -> Outcome {
+  checks.add("queue is empty", after: 1m, () => noted("queue is empty"))
+  :ok
+}
+
+test "an operator's panic is its caller's, and no check or step starts after it" {
+  sim.allow_panics(1)
+  expect tasks.isolated(
+    () => verifiers.run(
+      () => [
+        Step { name: "drain", action: drain_slowly },
+        Step { name: "undrain", action: _ => noted("undrain") },
+      ],
+      attempt => {
+        if attempt.wait(1s) is :pending { panic("a bug in the operator") }
+        attempt.abort()
+      },
+    )
+  ) fails tasks.StopReport { reason: :panic, .. }
+
+  _ = tasks.sleep(1h)
+  expect Site.lines().is_empty()
+}

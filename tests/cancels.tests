@@ -1,19 +1,23 @@
 // Cancels generated runbooks from another task, as a signal's handler does. Unlike those in
 // rules.tests, their actions and operators may never wait.
 
+import sim
 import tasks
 import verifiers { Attempt, Checks, Outcome, Step }
 
 type Work = busy | sleeps
+type ActionEnd = succeeded | failed | panicked_at_once | panicked_after_a_wait
 type Patience = none_at_all | polls | waits | waits_for_all
 
 data AttemptPlan {
   action: Work,
-  action_fails: Bool,
+  action_end: ActionEnd,
   has_check: Bool,
   patience: Patience,
   retries: Bool,
 }
+
+fn AttemptPlan.has_panic(self) -> Bool { @action_end is :panicked_at_once | :panicked_after_a_wait }
 
 type Plans = List<AttemptPlan> where 1 <= it.size <= 4
 
@@ -41,7 +45,9 @@ fn act(plans: Plans, asker: Asker, edit checks: Checks) -> Outcome {
   if plan.has_check { checks.add("port", after: 1s, () => :ok) }
   if plan.action is :sleeps { _ = tasks.sleep(1s) }
   if asker is :action and Actions.begun() == plans.size { ctrl_c.wake_all() }
-  if plan.action_fails { :failed("no") } else { :ok }
+  if plan.action_end is :panicked_after_a_wait { _ = tasks.sleep(1s) }
+  if plan.has_panic() { panic("a bug in the action") }
+  if plan.action_end is :failed { :failed("no") } else { :ok }
 }
 
 fn operate(plans: Plans, asker: Asker, take attempt: Attempt) {
@@ -59,6 +65,7 @@ fn operate(plans: Plans, asker: Asker, take attempt: Attempt) {
 }
 
 test "every attempt before a cancel is made, and none after it" (plans: Plans, asker: Asker) {
+  sim.allow_panics(plans.count(plan => plan.has_panic()))
   report = tasks.cancel_when(
     () => {
       _ = tasks.sleep(1s)
@@ -74,6 +81,9 @@ test "every attempt before a cancel is made, and none after it" (plans: Plans, a
   )
 
   expect report.attempts.size == plans.size and report.conclusion == :interrupted
+  for number, attempt in report.attempts {
+    expect (attempt.record.action.outcome == :failed("it panicked")) == plans[number].has_panic()
+  }
 }
 
 // Whatever has become of the attempt, and however long the operator offers to wait.

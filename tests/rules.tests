@@ -2,6 +2,7 @@
 // they see, and the rules and the report are judged against those notes alone.
 
 import runs
+import sim
 import tasks
 import verifiers {
   Attempt, CheckState, Checks, EndedAttempt, Ending, Outcome, Report, Step, Verdict,
@@ -16,17 +17,21 @@ table Span | time: Duration {
 
 data CheckPlan { delay: Span, takes: Span, passes: Bool, ignores_cancel: Bool }
 type CheckPlans = List<CheckPlan> where it.size <= 3
+type ActionEnd = succeeded | failed | panicked(PanicPlace)
+type PanicPlace = before_waiting | after_waiting | in_all | in_map | in_cleanup
 type Patience = sleep(Span) | wait(Span) | wait_for_all
 type Choice = retry | skip | abort
 
 data AttemptPlan {
   action_takes: Span,
-  action_fails: Bool,
+  action_end: ActionEnd,
   checks: CheckPlans,
   patience: Patience,
   tries_to_complete: Bool,
   otherwise: Choice,
 }
+
+fn AttemptPlan.action_fails(self) -> Bool { @action_end is not :succeeded }
 
 // A plan for each attempt in turn. After those, an attempt has no checks and is completed.
 type Plans = List<AttemptPlan> where it.size <= 5
@@ -36,7 +41,7 @@ const step_count = 3
 fn plan_of(plans: [AttemptPlan], attempt: Int) -> AttemptPlan {
   plans.get(attempt) else AttemptPlan {
     action_takes: :instant,
-    action_fails: false,
+    action_end: :succeeded,
     checks: [],
     patience: :wait_for_all,
     tries_to_complete: true,
@@ -83,9 +88,44 @@ fn act(runbook: Int, plans: [AttemptPlan], step: Int, edit checks: Checks) -> Ou
     checks.add("{index}", after: check.delay.time, () => probe(runbook, attempt, index, check))
   }
 
+  if plan.action_end is :panicked(place) {
+    panic_in(place, plan.action_takes, runbook, attempt)
+    checks.add("after the panic", after: 0s, () => :ok)
+    return :ok
+  }
+
   _ = tasks.sleep(plan.action_takes.time)
   Witness.see(runbook, :action_ended(attempt))
-  outcome_of(not plan.action_fails)
+  outcome_of(not plan.action_fails())
+}
+
+fn panic_in(place: PanicPlace, after: Span, runbook: Int, attempt: Int) {
+  match place {
+    :before_waiting => end_by_panic(runbook, attempt)
+    :after_waiting => sleep_and_panic(after, runbook, attempt)
+    :in_all => _ = tasks.all(() => tasks.sleep(1h), () => sleep_and_panic(after, runbook, attempt))
+    :in_map => _ = tasks.map([true, false], is_sound => {
+      if is_sound { _ = tasks.sleep(1h) } else { sleep_and_panic(after, runbook, attempt) }
+    })
+    :in_cleanup => {
+      _cleanup = runs.on_exit(() => end_by_panic(runbook, attempt))
+      _ = tasks.sleep(after.time)
+    }
+  }
+}
+
+fn sleep_and_panic(span: Span, runbook: Int, attempt: Int) {
+  _ = tasks.sleep(span.time)
+  end_by_panic(runbook, attempt)
+}
+
+fn end_by_panic(runbook: Int, attempt: Int) {
+  Witness.see(runbook, :action_ended(attempt))
+  panic("a bug in the action")
+}
+
+fn allow_planned_panics(plans: [AttemptPlan]) {
+  sim.allow_panics(plans.count(plan => plan.action_end is :panicked(_)))
 }
 
 fn probe(runbook: Int, attempt: Int, index: Int, check: CheckPlan) -> Outcome {
@@ -114,7 +154,7 @@ fn operate(runbook: Int, plans: [AttemptPlan], take attempt: Attempt) {
     }
     :wait_for_all => {
       verdict = attempt.wait_for_all()
-      is_sound = not plan.action_fails and plan.checks.all(check => check.passes)
+      is_sound = not plan.action_fails() and plan.checks.all(check => check.passes)
       expect verdict == if is_sound { :passed } else { :failed }
     }
   }
@@ -122,7 +162,7 @@ fn operate(runbook: Int, plans: [AttemptPlan], take attempt: Attempt) {
   if not plan.tries_to_complete { return give_up(runbook, number, plan.otherwise, attempt) }
 
   seen = Witness.sightings(runbook)
-  is_verified = not plan.action_fails and every_passed(seen, number, plan)
+  is_verified = not plan.action_fails() and every_passed(seen, number, plan)
   match attempt.complete() {
     :completed => {
       expect is_verified
@@ -144,7 +184,7 @@ fn every_passed(seen: [Sighting], attempt: Int, plan: AttemptPlan) -> Bool {
 }
 
 fn verdict_seen(seen: [Sighting], attempt: Int, plan: AttemptPlan) -> Verdict {
-  if plan.action_fails { return :failed }
+  if plan.action_fails() { return :failed }
   for index, check in plan.checks {
     if not check.passes and find(seen, :check_answered(attempt, index)) is not none {
       return :failed
@@ -190,7 +230,12 @@ fn run_and_judge(runbook: Int, plans: [AttemptPlan]) {
     plan = plan_of(plans, number)
     end = find(seen, :ended(number, attempt.ending)) else panic("the report has the wrong ending")
     expect attempt.record.checks.size == plan.checks.size
-    expect attempt.record.action.outcome == outcome_of(not plan.action_fails)
+    expect attempt.record.action.outcome == match plan.action_end {
+      :succeeded => :ok
+      :failed => :failed("no")
+      :panicked(_) => :failed("it panicked")
+    }
+
     judge_times(seen[..end + 1], origin, number, attempt)
     for index, check in plan.checks {
       judge_start(seen, number, index, plan, end)
@@ -241,7 +286,7 @@ fn judge_times(seen: [Sighting], origin: MonotonicTime, number: Int, attempt: En
 fn judge_start(seen: [Sighting], attempt: Int, index: Int, plan: AttemptPlan, end: Int) {
   began = find(seen, :check_began(attempt, index)) else return
   action_ended = find(seen, :action_ended(attempt)) else panic("the action never ended")
-  expect not plan.action_fails and action_ended < began < end
+  expect not plan.action_fails() and action_ended < began < end
   expect seen[began].at >= seen[action_ended].at + plan.checks[index].delay.time
   expect find(seen[began + 1..], :check_began(attempt, index)) is none
 }
@@ -256,11 +301,15 @@ fn state_seen(before_end: [Sighting], attempt: Int, index: Int, check: CheckPlan
   }
 }
 
-test "the rules hold, and the report says what happened" (plans: Plans) { run_and_judge(0, plans) }
+test "the rules hold, and the report says what happened" (plans: Plans) {
+  allow_planned_panics(plans)
+  run_and_judge(0, plans)
+}
 
 // A panic in a check's task rightly fails a check whose plan says that it passes. So these
 // leave out that fault, and the last test is for it.
 test "they hold for two runbooks at once, in any order of tasks" (first: Plans, second: Plans) {
+  allow_planned_panics(first + second)
   simulate(except: [:task_panic], () => {
     _ = tasks.all(() => run_and_judge(0, first), () => run_and_judge(1, second))
   })
@@ -269,7 +318,7 @@ test "they hold for two runbooks at once, in any order of tasks" (first: Plans, 
 test "they hold when a retry comes just as checks are due to start and to answer" {
   racing = AttemptPlan {
     action_takes: :instant,
-    action_fails: false,
+    action_end: :succeeded,
     checks: [
       CheckPlan { delay: :short, takes: :instant, passes: true, ignores_cancel: false },
       CheckPlan { delay: :instant, takes: :short, passes: true, ignores_cancel: true },

@@ -7,12 +7,6 @@
   be completed, since a check might pass by chance. The operator retries, skips or aborts.
 - **May the operator retry, skip or abort before a check has failed?** Yes, at any time after the
   action. SPEC.md speaks of a retry while a check is still running.
-- **Should an action's panic be a failed action?** SPEC.md says that every started attempt has an
-  ending, and nothing of panics. A panic in an action or in the operator is the caller's own, as in
-  any call: nothing more starts, the attempt has no ending, and `run` returns no report, even of
-  earlier steps. An action could be isolated as a check is, so that the operator hears of it and the
-  report is kept. But an operator might then retry or skip past a bug. The operator itself can't be
-  isolated unless it's forbidden to change its caller's variables.
 - **Is work that a check starts with `runs.start` part of the check?** SPEC.md doesn't say. It
   isn't, and nor is an action's. It outlasts its attempt, and `run` waits for it. Its panic doesn't
   fail the check, and reaches an operator whose `runs.stop_all()` set it off. Work that's started
@@ -24,11 +18,16 @@
 3. A check of an earlier attempt never starts once that attempt has ended. If it was already
    running, its result is discarded, and counts for no attempt.
 4. Every attempt that starts ends as exactly one of completed, retried, skipped or aborted, unless
-   its action or the operator panics.
+   the operator panics.
 5. Steps run in order. None is passed over without a reason, and nothing runs after an abort.
 6. The report has every attempt and every check, and what it says of an ended attempt never changes.
+7. Whatever an action does, if it returns or panics then its attempt reaches the operator.
+8. A step whose action panicked isn't completed on that attempt, and none of its checks ever runs.
 
 ## Other rules
+- An action that panics has failed with "it panicked", also in work that it runs with `tasks.all` or
+  `tasks.map`, or as it's canceled. Its record runs from its start to the panic, and has the checks
+  that it had registered. The operator may retry or skip past the bug, or abort.
 - A check runs once in each attempt. It isn't polled, and has no time limit but the operator's.
 - A check whose task panics or is stopped has failed, even if it goes on to say `:ok`, and the
   runbook goes on. One that holds off its stop counts as running until it ends, and can't pass.

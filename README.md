@@ -62,6 +62,10 @@ When an attempt ends, its waiting checks are reported as `never_ran`. Its runnin
 and reported as `discarded` whatever they go on to say. A canceled check's sleeps end at once, so one
 that polls should stop when `tasks.sleep` doesn't return `:woke`.
 
+An action or a check that panics has failed, with "it panicked", and the runbook goes on. The
+panic's message and place go to standard error. The checks that a failed action had registered are
+reported as `never_ran`.
+
 A `Report` is plain data (records.stet), and prints as text. Its times are measured from the
 runbook's start. demo/main.stet is a longer example, with a hung check, retries and a skip. To build
 it, run `stet build demo/main.stet -o tmp/demo`.

@@ -25,12 +25,15 @@ pub type Reason = records.Reason
 pub type Report = records.Report
 pub type Status = records.Status
 
-// The action is called once for each attempt, and registers that attempt's checks.
+// The action is called once for each attempt, and registers that attempt's checks. If it panics,
+// it has failed, and the runbook goes on.
 pub data Step { name: Text, action: later fn(edit Checks) -> Outcome }
 
 // The checks that an action has registered. It's unique, since a check that was added to a copy
 // would never run.
-pub unique type Checks { list: List<Check> }
+//
+// `enroll` tells the Roster of a check. An action's code can't reach that port itself.
+pub unique type Checks { list: List<Check>, enroll: later nonblocking fn(Registered) }
 
 type Check { name: Text, delay: Delay, probe: later fn() -> Outcome }
 
@@ -53,6 +56,7 @@ pub fn Checks.add(edit self, take name: Text, after: Delay, take probe: later fn
     @list[at].name == check.name and @list[at].delay == check.delay
   }
 
+  @enroll(Registered { name, delay: after })
   @list.push(Check { name, delay: after, probe })
 }
 
@@ -70,6 +74,18 @@ shared port Journal = Ledger {
   report,
 }
 
+// The checks that the latest action has registered so far. A panic destroys its `Checks`, and
+// leaves this.
+shared port Roster = Enrolled { add, clear, checks }
+
+type Enrolled { list: List<Registered> = [] }
+
+fn Enrolled.add(edit self, take check: Registered) { @list.push(check) }
+
+fn Enrolled.clear(edit self) { @list.clear() }
+
+fn Enrolled.checks(self) -> List<Registered> { @list }
+
 // Runs the steps in order, and calls `operate` with each attempt once its action has ended. If
 // the task is canceled, the operator still ends the open attempt, and no other one starts.
 //
@@ -78,7 +94,7 @@ pub fn run(steps: scope fn() -> List<Step>, operate: scope fn(take Attempt)) -> 
     uses Clock, tasks {
   started_at = Clock.now()
   origin = Clock.monotonic()
-  with Journal = Ledger.new() {
+  with Journal = Ledger.new(), Roster = Enrolled {} {
     runs.scope(() => {
       runbook = steps()
       while Journal.next_position() is some(next) and runbook.get(next.step_index) is some(step) {
@@ -99,27 +115,25 @@ fn give_way() {
 }
 
 fn begin_attempt(step: Step, origin: MonotonicTime) -> Attempt {
-  var checks = Checks { list: [] }
-  started_at = since(origin)
-  outcome = perform(step, edit checks)
-  action = ActionRecord { started_at, ended_at: since(origin), outcome }
-
-  registered = checks.list.map(check => Registered { name: check.name, delay: check.delay })
-  attempt = Journal.open_attempt(step.name, action, registered)
-
   // One wake cancels all of an attempt's checks.
   attempt_ended = tasks.Notify.new()
   check_finished = tasks.Notify.new()
-  for index, check in checks.list {
-    id = CheckId { attempt, index }
-    _ = runs.start(
-      () => tasks.cancel_on_wake(attempt_ended, () => verify(check, id, origin)),
-      ending => {
-        why = if ending is :panicked { "it panicked" } else { "it was stopped" }
-        Journal.fail_unfinished_check(id, why, since(origin))
-        check_finished.wake_all()
-      },
-    )
+  Roster.clear()
+  started_at = since(origin)
+
+  // A check's function can't leave an isolated call, so its run is started from inside.
+  tasks.isolated(() => {
+    var checks = Checks { list: [], enroll: check => Roster.add(check) }
+    outcome = perform(step, edit checks)
+    action = ActionRecord { started_at, ended_at: since(origin), outcome }
+
+    registered = checks.list.map(check => Registered { name: check.name, delay: check.delay })
+    attempt = Journal.open_attempt(step.name, action, registered)
+    for index, check in checks.list {
+      start_run(check, CheckId { attempt, index }, origin, attempt_ended, check_finished)
+    }
+  }) catch tasks.StopReport(_) {
+    record_panic(step.name, started_at, origin)
   }
 
   Attempt {
@@ -139,6 +153,28 @@ fn perform(step: Step, edit checks: Checks) -> Outcome {
     :cut_short(:ok) => :failed("it was canceled")
     :cut_short(failure) => failure
   }
+}
+
+fn record_panic(step: Str, started_at: Elapsed, origin: MonotonicTime) {
+  action = ActionRecord { started_at, ended_at: since(origin), outcome: :failed("it panicked") }
+  _ = Journal.open_attempt(step, action, Roster.checks())
+}
+
+fn start_run(
+  check: Check,
+  id: CheckId,
+  origin: MonotonicTime,
+  attempt_ended: tasks.Notify,
+  check_finished: tasks.Notify,
+) {
+  _ = runs.start(
+    () => tasks.cancel_on_wake(attempt_ended, () => verify(check, id, origin)),
+    ending => {
+      why = if ending is :panicked { "it panicked" } else { "it was stopped" }
+      Journal.fail_unfinished_check(id, why, since(origin))
+      check_finished.wake_all()
+    },
+  )
 }
 
 // Waits until the ledger lets a check run, and runs it.

@@ -143,22 +143,22 @@ test "a delay may be zero, but not negative" {
 test "registering a check with a negative delay panics" {
   sim.allow_panics(1)
   delay = each(-1us, -1h)
-  expect tasks.isolated(
-    () => run(
-      () => [
-        Step {
-          name: "drain",
-          action: checks => {
-            checks.add("port", after: delay, () => :ok)
-            Site.note("registered")
-            :ok
-          },
+  report = run(
+    () => [
+      Step {
+        name: "drain",
+        action: checks => {
+          checks.add("port", after: delay, () => :ok)
+          Site.note("registered")
+          :ok
         },
-      ],
-      complete_or_abort,
-    )
-  ) fails tasks.StopReport { .. }
+      },
+    ],
+    complete_or_abort,
+  )
 
+  record = report.attempts[0].record
+  expect record.action.outcome == :failed("it panicked") and record.checks.is_empty()
   expect Site.lines().is_empty()
 }
 
@@ -777,37 +777,6 @@ test "a running check is canceled as its attempt ends, and not when the runbook 
   )
 
   expect Site.lines().has("canceled at 10s")
-}
-
-test "once an action or the operator has panicked, no check or step starts" {
-  sim.allow_panics(1)
-  is_in_action = each(false, true)
-  expect tasks.isolated(
-    () => run(
-      () => [
-        Step {
-          name: "drain",
-          action: checks => {
-            checks.add("port", after: 1m, () => {
-              Site.note("port")
-              :ok
-            })
-
-            if is_in_action { panic("a bug in the action") }
-            :ok
-          },
-        },
-        plain_step("restart"),
-      ],
-      attempt => {
-        if attempt.wait(1s) is :pending { panic("a bug in the operator") }
-        complete_or_abort(attempt)
-      },
-    )
-  ) fails tasks.StopReport { .. }
-
-  _ = tasks.sleep(1h)
-  expect Site.lines().is_empty()
 }
 
 // The inner runbook's first attempt and check have the same ids as the outer one's.

@@ -32,7 +32,7 @@
 - A check whose task panics or is stopped has failed, even if it goes on to say `:ok`, and the
   runbook goes on. One that holds off its stop counts as running until it ends, and can't pass.
 - A check that runs out of memory, or goes on trying to wait for 5 s after its stop, is reported as
-  having panicked.
+  having panicked. So are all of an attempt's checks, if memory runs out as they're being started.
 - Two checks may have the same name, and both count.
 - `run` calls its `steps` function once.
 - The operator gets an attempt only after its action has ended, so two actions never overlap.

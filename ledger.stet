@@ -237,6 +237,10 @@ fn cut_off(check: CheckRecord) -> CheckRecord {
   }
 }
 
+pub fn Ledger.open_id(self) -> Size? {
+  if @open is none { none } else { @ended.size }
+}
+
 pub fn Ledger.open_record(self) -> AttemptRecord {
   claim @open == result
 

@@ -64,6 +64,7 @@ pub fn Checks.add(edit self, take name: Text, after: Delay, take probe: later fn
 shared port Journal = Ledger {
   next_position,
   open_attempt,
+  open_id,
   open_record,
   open_status,
   has_unfinished_checks,
@@ -156,8 +157,17 @@ fn perform(step: Step, edit checks: Checks) -> Outcome {
 }
 
 fn record_panic(step: Str, started_at: Elapsed, origin: MonotonicTime) {
-  action = ActionRecord { started_at, ended_at: since(origin), outcome: :failed("it panicked") }
-  _ = Journal.open_attempt(step, action, Roster.checks())
+  now = since(origin)
+  if Journal.open_id() is some(attempt) {
+    // The action had returned, and its checks were being started, as when memory runs out. Some
+    // have no run, so nothing else would end them.
+    for index in 0..Journal.open_record().checks.size {
+      Journal.fail_unfinished_check(CheckId { attempt, index }, "it panicked", now)
+    }
+  } else {
+    action = ActionRecord { started_at, ended_at: now, outcome: :failed("it panicked") }
+    _ = Journal.open_attempt(step, action, Roster.checks())
+  }
 }
 
 fn start_run(

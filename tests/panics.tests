@@ -141,6 +141,32 @@ fn cancel_after_10s(cancel: Cancel, run: fn() -> Report) -> Report {
   }
 }
 
+test "a panic as an action's checks are being started fails them all, and none runs" {
+  simulate(replay: "task_panic(Runs.offer, {each(1..=3)})", () => {
+    report = verifiers.run(
+      () => [
+        Step {
+          name: "restart",
+          action: checks => {
+            for _ in 0..3 { checks.add("port", after: 0s, () => noted("port")) }
+            :ok
+          },
+        },
+      ],
+      attempt => {
+        expect attempt.wait_for_all() == :failed
+        complete_or(attempt, unverified => unverified.abort())
+      },
+    )
+
+    record = report.attempts[0].record
+    expect record.action.outcome == :ok and report.conclusion == :aborted
+    expect record.checks.count(check => check.state == :failed("it panicked")) == 3
+  })
+
+  expect Site.lines().is_empty()
+}
+
 fn drain_slowly(edit checks: Checks) -> Outcome {
   checks.add("queue is empty", after: 1m, () => noted("queue is empty"))
   :ok

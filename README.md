@@ -92,6 +92,9 @@ The ledger (ledger.stet) decides what may happen, and keeps the record. For any 
 Of the code that feeds the ledger (verifiers.stet):
 
 - `checks.add` adds a check with its name and exact delay, and keeps those that came before.
+- The operator gets an attempt only once the ledger has opened it, whether its action returned or
+  panicked. One that's opened after a panic has the failure "it panicked", so the ledger never lets
+  it be completed, or lets its checks run.
 - A check runs if and only if the ledger allows it, once for each such answer. The ledger is asked
   with a time that was read from the clock, and the package doesn't sleep or wait for a task between
   its answer and the check's start.
@@ -123,7 +126,9 @@ A negative delay and a blank reason are checked at run time, and panic.
 - Failing a check that panics or is stopped, and going on with the runbook.
 - Waking an operator that waits, and what `wait` and `wait_for_all` return.
 - What a canceled runbook does, and that the cancel arrives even if your code never waits.
-- What a panic in an action or the operator does, and a runbook that's run inside another.
+- That an action's panic ends nothing but the action, and that its record has the right times and
+  checks.
+- What a panic in the operator does, and a runbook that's run inside another.
 - The report's text.
 
 Generated runbooks and operators run under many orders of tasks, and each state, time, verdict and

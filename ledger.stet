@@ -238,6 +238,8 @@ fn cut_off(check: CheckRecord) -> CheckRecord {
 }
 
 pub fn Ledger.open_id(self) -> Size? {
+  claim (result is none) == (@open is none)
+
   if @open is none { none } else { @ended.size }
 }
 

@@ -116,6 +116,9 @@ fn give_way() {
 }
 
 fn begin_attempt(step: Step, origin: MonotonicTime) -> Attempt {
+  // However the action ends, the ledger hears of its attempt.
+  claim Journal.open_attempt returned _ or record_panic returned _
+
   // One wake cancels all of an attempt's checks.
   attempt_ended = tasks.Notify.new()
   check_finished = tasks.Notify.new()
@@ -157,6 +160,11 @@ fn perform(step: Step, edit checks: Checks) -> Outcome {
 }
 
 fn record_panic(step: Str, started_at: Elapsed, origin: MonotonicTime) {
+  // The operator always has an attempt to end. One that's opened here has a failed action, so the
+  // ledger never lets it be completed, or lets a check of it run.
+  claim last Journal.open_id() returned open and (Journal.open_attempt called) == (open is none)
+  claim before Journal.open_attempt(_, action, _) { action.outcome == :failed("it panicked") }
+
   now = since(origin)
   if Journal.open_id() is some(attempt) {
     // The action had returned, and its checks were being started, as when memory runs out. Some

@@ -133,4 +133,4 @@ A negative delay and a blank reason are checked at run time, and panic.
 
 Generated runbooks and operators run under many orders of tasks, and each state, time, verdict and
 conclusion is compared with what the actions and checks saw (tests/rules.tests). test/large.stet
-runs 20,000 steps, and 20,000 checks, on the real clock.
+runs 20,000 steps, and 20,000 checks, on the real clock. test/panic.sh has an action panic there.

@@ -89,6 +89,10 @@ refuses not-public operator 'attempt.release()'
 add='add("port", after: 0s, () => :failed("refused"))'
 accepts action 'add_port(edit checks)' "fn add_port(edit checks: Checks) { checks.$add }"
 
+# Adding a check needs no port, so a helper has none to list.
+accepts action 'add_port(edit checks)' \
+  "fn add_port(edit checks: Checks) uses nothing { checks.$add }"
+
 # A check that was added to a copy of the list would be lost, and its step completed without it.
 refuses move-borrowed action 'add_port(checks)' \
   "fn add_port(take checks: Checks) { checks.$add }"

@@ -1,17 +1,5 @@
 # Notes
 
-## Open questions
-- **May a step have no checks?** SPEC.md doesn't say. It may, and it can be completed as soon as its
-  action has succeeded.
-- **What if the action itself fails?** SPEC.md doesn't say. Its checks never run and the step can't
-  be completed, since a check might pass by chance. The operator retries, skips or aborts.
-- **May the operator retry, skip or abort before a check has failed?** Yes, at any time after the
-  action. SPEC.md speaks of a retry while a check is still running.
-- **Is work that a check starts with `runs.start` part of the check?** SPEC.md doesn't say. It
-  isn't, and nor is an action's. It outlasts its attempt, and `run` waits for it. Its panic doesn't
-  fail the check, and reaches an operator whose `runs.stop_all()` set it off. Work that's started
-  with `tasks.all` or `tasks.map` is part of the check.
-
 ## Rules that must always hold
 1. No check runs before its step's action has ended and its own delay has passed since.
 2. A step is complete only if its action succeeded and every check of that attempt passed.
@@ -25,9 +13,19 @@
 8. A step whose action panicked isn't completed on that attempt, and none of its checks ever runs.
 
 ## Other rules
+- A step may have no checks. It can be completed as soon as its action has succeeded.
+- A failed action's checks never run and its step can't be completed, since a check might pass by
+  chance. The operator retries, skips or aborts.
+- The operator may retry, skip or abort at any time after the action, even if no check has failed.
 - An action that panics has failed with "it panicked", also in work that it runs with `tasks.all` or
   `tasks.map`, or as it's canceled. Its record runs from its start to the panic, and has the checks
   that it had registered. The operator may retry or skip past the bug, or abort.
+- A panic in the operator, or in the function that lists the steps, is the caller's own. Nothing
+  more starts, and there's no report.
+- Work that an action or a check starts with `runs.start` is no part of it. It outlasts its attempt,
+  and `run` waits for it. Once it has first waited, its panic fails neither, and reaches an operator
+  whose `runs.stop_all()` set it off. Work that's started with `tasks.all` or `tasks.map` is part of
+  the action or check.
 - A check runs once in each attempt. It isn't polled, and has no time limit but the operator's.
 - A check whose task panics or is stopped has failed, even if it goes on to say `:ok`, and the
   runbook goes on. One that holds off its stop counts as running until it ends, and can't pass.
@@ -42,7 +40,9 @@
   action that was cut short has failed, even if it said `:ok`. One that held off the cancel until
   it was done keeps its outcome.
 - Tasks take turns, so an action, check or operator that computes or blocks holds up the others. A
-  signal or another task's cancel that comes meanwhile is heard before the next attempt starts.
+  signal or a task that cancels the runbook directly is still heard before the next attempt starts.
+  A cancel that's relayed, as when one task hears a signal and wakes another, may come too late to
+  stop that attempt.
 - A check that ignores its cancel doesn't hold up the next attempt, but `run` returns only once it
   has ended.
 - A runbook with a skipped step is reported as `finished_with_skips`, and never as `completed`.

@@ -70,6 +70,17 @@ A `Report` is plain data (records.stet), and prints as text. Its times are measu
 runbook's start. demo/main.stet is a longer example, with a hung check, retries and a skip. To build
 it, run `stet build demo/main.stet -o tmp/demo`.
 
+## Limits
+
+- A panic in your operator, or in the function that lists the steps, is your own, as in any call.
+  Nothing more starts, and there's no report.
+- Work that an action or a check starts with `runs.start` is no part of it. It outlasts the attempt,
+  and `run` waits for it. Once it has first waited, its panic fails neither. Use `tasks.all` or
+  `tasks.map` for work that should count.
+- If your actions compute and never wait, have a signal cancel the runbook directly, as
+  `sockets.until_signal` does. That stops it before the next attempt. A cancel that's relayed, as
+  when one task hears the signal and wakes another, may come too late to stop that attempt.
+
 ## What's proved
 
 The ledger (ledger.stet) decides what may happen, and keeps the record. For any calls, at any times:
@@ -125,10 +136,10 @@ A negative delay and a blank reason are checked at run time, and panic.
 - Starting each check once it's due, and canceling it when its attempt ends.
 - Failing a check that panics or is stopped, and going on with the runbook.
 - Waking an operator that waits, and what `wait` and `wait_for_all` return.
-- What a canceled runbook does, and that the cancel arrives even if your code never waits.
+- What a canceled runbook does, and that a direct cancel arrives even if your code never waits.
 - That an action's panic ends nothing but the action, and that its record has the right times and
   checks.
-- What a panic in the operator does, and a runbook that's run inside another.
+- What a panic in the operator or the list of steps does, and a runbook that's run inside another.
 - The report's text.
 
 Generated runbooks and operators run under many orders of tasks, and each state, time, verdict and

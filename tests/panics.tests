@@ -1,5 +1,6 @@
-// What becomes of a runbook whose action or operator panics.
+// What becomes of a runbook when its caller's code panics.
 
+import runs
 import sim
 import tasks
 import verifiers { Attempt, Checks, Ending, Outcome, Report, Step }
@@ -167,6 +168,24 @@ test "a panic as an action's checks are being started fails them all, and none r
   expect Site.lines().is_empty()
 }
 
+test "a run that an action starts outlasts its panic, and run waits for it" {
+  sim.allow_panics(1)
+  report = verifiers.run(
+    () => [
+      Step {
+        name: "restart",
+        action: _ => {
+          _ = runs.start(() => Site.note("{tasks.sleep(1m)}"))
+          panic("a bug in the action")
+        },
+      },
+    ],
+    attempt => attempt.abort(),
+  )
+
+  expect report.attempts[0].ended_at < 1m and Site.lines() == ["woke"]
+}
+
 fn drain_slowly(edit checks: Checks) -> Outcome {
   checks.add("queue is empty", after: 1m, () => noted("queue is empty"))
   :ok
@@ -189,4 +208,11 @@ test "an operator's panic is its caller's, and no check or step starts after it"
 
   _ = tasks.sleep(1h)
   expect Site.lines().is_empty()
+}
+
+test "so is a panic in the function that lists the steps" {
+  sim.allow_panics(1)
+  expect tasks.isolated(
+    () => verifiers.run(() => panic("a bug in the list"), attempt => attempt.abort())
+  ) fails tasks.StopReport { reason: :panic, .. }
 }

@@ -1,5 +1,17 @@
 # Notes
 
+## Open questions
+Both come from surviving an action's panic, and Stet offers no way to avoid them.
+- **Is it acceptable that `checks.add` is now an effect?** Programs were to go on compiling, but a
+  panicking action's checks are in the record only because each is recorded as it's added. A
+  helper's `uses` list needn't change. But `add` can no longer be called in a `pure`, `readonly` or
+  stored function or an `atomic` block, and a caller's `claim never panics` or `claim terminates`
+  can't be proved across it.
+- **Is it acceptable that an action that ignores its cancel can be ended?** Canceled actions were to
+  behave as before, but Stet ends any isolated work that's still trying to wait 5 s and 1,000 waits
+  after its cancel. Under `main`, such an action used to run on. One `tasks.uncanceled` around all
+  of the work that has to finish still holds the cancel off.
+
 ## Rules that must always hold
 1. No check runs before its step's action has ended and its own delay has passed since.
 2. A step is complete only if its action succeeded and every check of that attempt passed.
@@ -19,7 +31,10 @@
 - The operator may retry, skip or abort at any time after the action, even if no check has failed.
 - An action that panics has failed with "it panicked", also in work that it runs with `tasks.all` or
   `tasks.map`, or as it's canceled. Its record runs from its start to the panic, and has the checks
-  that it had registered. The operator may retry or skip past the bug, or abort.
+  that it had registered. If it leaves cleanups that take time, the record runs to their end, as a
+  check's does. The operator may retry or skip past the bug, or abort.
+- A panic in a shared value's `edit` method or in an `atomic` block ends any Stet program, even from
+  an action or a check. Rules 4, 6 and 7 can't cover that.
 - A panic in the operator, or in the function that lists the steps, is the caller's own. Nothing
   more starts, and there's no report.
 - Work that an action or a check starts with `runs.start` is no part of it. It outlasts its attempt,
@@ -29,8 +44,9 @@
 - A check runs once in each attempt. It isn't polled, and has no time limit but the operator's.
 - A check whose task panics or is stopped has failed, even if it goes on to say `:ok`, and the
   runbook goes on. One that holds off its stop counts as running until it ends, and can't pass.
-- A check that runs out of memory, or goes on trying to wait for 5 s after its stop, is reported as
-  having panicked. So are all of an attempt's checks, if memory runs out as they're being started.
+- An action or a check that runs out of memory, or goes on trying to wait for 5 s after it's
+  canceled or stopped, is reported as having panicked. So are all of an attempt's checks, if memory
+  runs out as they're being started.
 - Two checks may have the same name, and both count.
 - `run` calls its `steps` function once.
 - The operator gets an attempt only after its action has ended, so two actions never overlap.

@@ -74,6 +74,12 @@ it, run `stet build demo/main.stet -o tmp/demo`.
 
 - A panic in your operator, or in the function that lists the steps, is your own, as in any call.
   Nothing more starts, and there's no report.
+- A panic in a shared value's `edit` method or in an `atomic` block ends any Stet program, even from
+  an action or a check, and so there's no report.
+- An action that goes on trying to wait for 5 s after a cancel is ended, and reported as having
+  panicked. Put work that has to finish inside one `tasks.uncanceled`.
+- `checks.add` records the check at once, so that a panic can't lose it. It needs no port, but can't
+  be called in a `pure`, `readonly` or stored function, or in an `atomic` block.
 - Work that an action or a check starts with `runs.start` is no part of it. It outlasts the attempt,
   and `run` waits for it. Once it has first waited, its panic fails neither. Use `tasks.all` or
   `tasks.map` for work that should count.

@@ -142,6 +142,50 @@ fn cancel_after_10s(cancel: Cancel, run: fn() -> Report) -> Report {
   }
 }
 
+fn ignore_every_cancel() -> Outcome {
+  loop { _ = tasks.sleep(1s) }
+}
+
+test "so is one that goes on trying to wait, which the runtime ends with a panic" {
+  report = cancel_after_10s(
+    each(Cancel.all),
+    () => verifiers.run(
+      () => [Step { name: "restart", action: _ => ignore_every_cancel() }],
+      attempt => attempt.retry(),
+    ),
+  )
+
+  expect report.attempts[0].record.action.outcome == :failed("it panicked")
+  expect report.conclusion == :interrupted
+}
+
+unique type Lease {} cleanup release_slowly()
+
+fn release_slowly() {
+  _ = tasks.sleep(2s)
+  Site.note("released")
+}
+
+fn panic_with_a_lease() -> Outcome {
+  _lease = Lease {}
+  _ = tasks.sleep(3s)
+  panic("a bug in the action")
+}
+
+test "an action that panics has ended only once its cleanups have, so a retry can't overlap them" {
+  sim.set_max_delay(0ms)
+  sim.allow_panics(1)
+  report = verifiers.run(
+    () => [Step { name: "restart", action: _ => panic_with_a_lease() }],
+    attempt => {
+      expect Site.lines() == ["released"]
+      attempt.abort()
+    },
+  )
+
+  expect report.attempts[0].record.action.ended_at == 5s
+}
+
 test "a panic as an action's checks are being started fails them all, and none runs" {
   simulate(replay: "task_panic(Runs.offer, {each(1..=3)})", () => {
     report = verifiers.run(

@@ -1,16 +1,7 @@
 # Notes
 
 ## Open questions
-Both come from surviving an action's panic, and Stet offers no way to avoid them.
-- **Is it acceptable that `checks.add` is now an effect?** Programs were to go on compiling, but a
-  panicking action's checks are in the record only because each is recorded as it's added. A
-  helper's `uses` list needn't change. But `add` can no longer be called in a `pure`, `readonly` or
-  stored function or an `atomic` block, and a caller's `claim never panics` or `claim terminates`
-  can't be proved across it.
-- **Is it acceptable that an action that ignores its cancel can be ended?** Canceled actions were to
-  behave as before, but Stet ends any isolated work that's still trying to wait 5 s and 1,000 waits
-  after its cancel. Under `main`, such an action used to run on. One `tasks.uncanceled` around all
-  of the work that has to finish still holds the cancel off.
+None.
 
 ## Rules that must always hold
 1. No check runs before its step's action has ended and its own delay has passed since.
@@ -23,6 +14,11 @@ Both come from surviving an action's panic, and Stet offers no way to avoid them
 6. The report has every attempt and every check, and what it says of an ended attempt never changes.
 7. Whatever an action does, if it returns or panics then its attempt reaches the operator.
 8. A step whose action panicked isn't completed on that attempt, and none of its checks ever runs.
+9. A check passes only if its last tries, as many as it needs, all passed in that attempt, each
+   inside its time limit.
+10. No try starts before the check's delay has passed, before the pause after its previous try has
+    passed, or after its attempt has ended.
+11. Every try that starts is in the report.
 
 ## Other rules
 - A step may have no checks. It can be completed as soon as its action has succeeded.
@@ -41,16 +37,34 @@ Both come from surviving an action's panic, and Stet offers no way to avoid them
   and `run` waits for it. Once it has first waited, its panic fails neither, and reaches an operator
   whose `runs.stop_all()` set it off. Work that's started with `tasks.all` or `tasks.map` is part of
   the action or check.
-- A check runs once in each attempt. It isn't polled, and has no time limit but the operator's.
-- A check whose task panics or is stopped has failed, even if it goes on to say `:ok`, and the
-  runbook goes on. One that holds off its stop counts as running until it ends, and can't pass.
-- An action or a check that runs out of memory, or goes on trying to wait for 5 s after it's
-  canceled or stopped, is reported as having panicked. So are all of an attempt's checks, if memory
-  runs out as they're being started.
+- A check may have a window, counted from when it's due (zero by default), a pause from one try's
+  end to the next one's start (1 s), a number of passes in a row (one) and a time limit for each try
+  (none). With none of these, it's tried once.
+- A check passes as soon as it has enough passes in a row. Until then, a try that passes is followed
+  by another, even once the window has closed.
+- A try that fails sets the count back to zero. Another follows if it would be due no later than the
+  window's close, even if it then starts late. Otherwise the check fails at once, with that failure.
+- A try is canceled at its time limit. One that takes that long or longer has failed with "it timed
+  out", whatever it says. If it holds off the cancel, the pause counts from its end.
+- A check is running from its first try until it passes or fails, pauses included. If its attempt
+  ends meanwhile, its finished tries stay in the record, and one that's under way has no result.
+- A check whose task panics or is stopped fails at once, whatever is left of its window, and the
+  runbook goes on. A try that holds off its stop counts as running until it ends, and can't pass.
+  Even past its time limit, a stopped try has the failure that it gave, or "it was stopped" if it
+  said `:ok`. A stop during a pause fails the check, and adds no try.
+- An action or a try that runs out of memory, or goes on trying to wait for 5 s after it's canceled,
+  stopped or past its time limit, is reported as having panicked. So are all of an attempt's checks,
+  if memory runs out as they're being started.
+- An action that ignores its cancel can be ended in that way. One `tasks.uncanceled` around all of
+  the work that has to finish holds the cancel off.
+- `checks.add` is an effect. It can't be called in a `pure`, `readonly` or stored function or an
+  `atomic` block, and a caller's `claim never panics` or `claim terminates` can't be proved across
+  it. A helper's `uses` list needn't name it.
 - Two checks may have the same name, and both count.
 - `run` calls its `steps` function once.
 - The operator gets an attempt only after its action has ended, so two actions never overlap.
-- A negative delay is the caller's mistake, and panics. `Delay.of` returns none for one.
+- A negative delay or window, a pause or time limit that isn't above zero, or fewer than one pass is
+  the caller's mistake, and panics. `Delay.of` and its like return none for one.
 - If the task that called `run` is canceled, the operator still ends the open attempt, and no other
   starts. If steps were left to do, the report says `interrupted`, unless the operator aborted. An
   action that was cut short has failed, even if it said `:ok`. One that held off the cancel until
@@ -63,3 +77,5 @@ Both come from surviving an action's panic, and Stet offers no way to avoid them
   has ended.
 - A runbook with a skipped step is reported as `finished_with_skips`, and never as `completed`.
 - A report's text escapes line breaks and other control characters in names, reasons and failures.
+- The text lists a check's tries only if it has a window above zero or needs more than one pass.
+  Neighboring tries with the same outcome and failure share a line.

@@ -3,7 +3,7 @@
 
 import ./records {
   Conclusion, Report, ActionRecord, AttemptRecord, CheckRecord, Delay, Elapsed, EndedAttempt,
-  Ending, Outcome, Position, Status,
+  Ending, Outcome, Position, Status, TryRecord,
 }
 
 pub data Registered { name: Text, delay: Delay }
@@ -113,7 +113,7 @@ fn schedule(check: Registered, action: ActionRecord) -> CheckRecord {
 }
 
 // Asks whether a check may run now. If so, it's recorded as running, and is never let run again.
-pub fn Ledger.start_check(edit self, id: CheckId, now: Elapsed) -> Permission {
+pub fn Ledger.start_try(edit self, id: CheckId, now: Elapsed) -> Permission {
   claim (result is :granted)
     == ((old self).check(id) is some(check)
       and check.state is :waiting
@@ -153,11 +153,12 @@ pub fn Ledger.start_check(edit self, id: CheckId, now: Elapsed) -> Permission {
 
   check.state = :running
   check.started_at = now
+  check.tries.push(TryRecord { started_at: now })
   :granted
 }
 
 // Records a running check's result. One that comes after its attempt has ended is discarded.
-pub fn Ledger.finish_check(edit self, id: CheckId, take outcome: Outcome, now: Elapsed) {
+pub fn Ledger.finish_try(edit self, id: CheckId, take outcome: Outcome, now: Elapsed) {
   claim if (old self).check(id) is some(before) and before.state is :running {
     @check(id) is some(check) and finishes_at(before, check, now) and match old outcome {
       :ok => check.state is :passed
@@ -175,6 +176,7 @@ pub fn Ledger.finish_check(edit self, id: CheckId, take outcome: Outcome, now: E
   edit check = record.checks.get(id.index) else return
   if check.state is not :running { return }
 
+  finish_open_try(edit check.tries, outcome, now)
   check.finished_at = now
   check.state = match take outcome {
     :ok => :passed
@@ -199,8 +201,16 @@ pub fn Ledger.fail_unfinished_check(edit self, id: CheckId, take why: Text, now:
   edit check = record.checks.get(id.index) else return
   if check.state is not :waiting and check.state is not :running { return }
 
+  finish_open_try(edit check.tries, :failed(why), now)
   check.finished_at = now
   check.state = :failed(why)
+}
+
+fn finish_open_try(edit tries: [TryRecord], take outcome: Outcome, now: Elapsed) {
+  if edit tries.last() is some(last) and last.outcome is none {
+    last.finished_at = now
+    last.outcome = outcome
+  }
 }
 
 // Ends the open attempt. Returns false, and leaves it open, if it can't be completed.

@@ -76,32 +76,32 @@ fn Ledger.ended_states(self) -> List<List<CheckState>> {
 
 test "a check may start once, when its own delay has passed since the action's end" {
   var ledger = with_two_checks()
-  expect ledger.start_check(port_check, 2s) == :too_early(1s)
-  expect ledger.start_check(port_check, 3s) == :granted
-  expect ledger.start_check(queue, 13s - 1us) == :too_early(1us)
-  expect ledger.start_check(queue, 13s) == :granted
-  expect ledger.start_check(queue, 14s) == :refused
+  expect ledger.start_try(port_check, 2s) == :too_early(1s)
+  expect ledger.start_try(port_check, 3s) == :granted
+  expect ledger.start_try(queue, 13s - 1us) == :too_early(1us)
+  expect ledger.start_try(queue, 13s) == :granted
+  expect ledger.start_try(queue, 14s) == :refused
 }
 
 test "a delay that runs past the end of time isn't cut short" {
   longest = Duration.from_seconds(Int.max_value())
   var ledger = Ledger.new()
   _ = ledger.open_attempt("drain", action(), [Registered { name: "never", delay: longest }])
-  expect ledger.start_check(queue, longest) == :too_early(3s)
+  expect ledger.start_try(queue, longest) == :too_early(3s)
 }
 
 test "a failed action's checks never start" {
   var ledger = with_two_checks(:failed("no such node"))
-  expect ledger.start_check(port_check, 1h) == :refused
+  expect ledger.start_try(port_check, 1h) == :refused
 }
 
 test "a step can be completed only when its last check has passed" {
   var ledger = with_two_checks()
   for id in [port_check, queue] {
     expect not ledger.end_attempt(:completed, 20s)
-    expect ledger.start_check(id, 20s) == :granted
+    expect ledger.start_try(id, 20s) == :granted
     expect not ledger.end_attempt(:completed, 20s)
-    ledger.finish_check(id, :ok, 20s)
+    ledger.finish_try(id, :ok, 20s)
   }
 
   expect ledger.end_attempt(:completed, 20s)
@@ -109,10 +109,10 @@ test "a step can be completed only when its last check has passed" {
 
 test "a failed check stays failed, and one that never started can't pass" {
   var ledger = with_two_checks()
-  ledger.finish_check(queue, :ok, 20s)
-  expect ledger.start_check(port_check, 20s) == :granted
-  ledger.finish_check(port_check, :failed("refused"), 21s)
-  ledger.finish_check(port_check, :ok, 22s)
+  ledger.finish_try(queue, :ok, 20s)
+  expect ledger.start_try(port_check, 20s) == :granted
+  ledger.finish_try(port_check, :failed("refused"), 21s)
+  ledger.finish_try(port_check, :ok, 22s)
   expect not ledger.end_attempt(:completed, 23s)
   expect ledger.end_attempt(:aborted, 23s)
   expect ledger.ended_states() == [[:never_ran, :failed("refused")]]
@@ -120,13 +120,32 @@ test "a failed check stays failed, and one that never started can't pass" {
 
 test "an earlier attempt's checks can't start, or pass in place of the new attempt's" {
   var ledger = with_two_checks()
-  expect ledger.start_check(port_check, 3s) == :granted
+  expect ledger.start_try(port_check, 3s) == :granted
   expect ledger.end_attempt(:retried, 4s)
   expect ledger.open_attempt("drain", action(), two_checks) == 1
-  expect ledger.start_check(CheckId { attempt: 1, index: 1 }, 5s) == :granted
+  expect ledger.start_try(CheckId { attempt: 1, index: 1 }, 5s) == :granted
 
-  expect ledger.start_check(queue, 1h) == :refused
-  ledger.finish_check(port_check, :ok, 1h)
+  expect ledger.start_try(queue, 1h) == :refused
+  ledger.finish_try(port_check, :ok, 1h)
   expect ledger.end_attempt(:aborted, 1h)
   expect ledger.ended_states() == [[:never_ran, :discarded], [:never_ran, :discarded]]
+}
+
+test "a try is in the record from its start, and has no result if its attempt ends first" {
+  var ledger = with_two_checks()
+  for id in [queue, port_check] { expect ledger.start_try(id, 20s) == :granted }
+  ledger.finish_try(port_check, :failed("refused"), 21s)
+  expect ledger.end_attempt(:retried, 22s)
+  ledger.finish_try(queue, :ok, 23s)
+
+  expect ledger.ended[0].record.checks.map(check => check.tries) == [
+    [TryRecord { started_at: 20s }],
+    [TryRecord { started_at: 20s, finished_at: 21s, outcome: :failed("refused") }],
+  ]
+}
+
+test "a check that fails before it has started has no tries" {
+  var ledger = with_two_checks()
+  ledger.fail_unfinished_check(queue, "it was stopped", 4s)
+  expect ledger.open_record().checks[0].tries.is_empty()
 }

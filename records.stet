@@ -28,6 +28,10 @@ pub type CheckState =
   | never_ran  // Its action failed, or its attempt ended first.
   | discarded  // Its attempt ended while it was running.
 
+// One call of a check's function. It has no finish or outcome while it's under way, and never gets
+// them if its attempt ends first.
+pub data TryRecord { started_at: Elapsed, finished_at: Elapsed? = none, outcome: Outcome? = none }
+
 pub data CheckRecord {
   name: Text,
   delay: Delay,
@@ -35,6 +39,7 @@ pub data CheckRecord {
   state: CheckState,
   started_at: Elapsed? = none,
   finished_at: Elapsed? = none,
+  tries: List<TryRecord> = [],
 }
 
 pub data AttemptRecord {

@@ -24,6 +24,7 @@ pub type Position = records.Position
 pub type Reason = records.Reason
 pub type Report = records.Report
 pub type Status = records.Status
+pub type TryRecord = records.TryRecord
 
 // The action is called once for each attempt, and registers that attempt's checks. If it panics,
 // it has failed, and the runbook goes on.
@@ -40,9 +41,9 @@ type Check { name: Text, delay: Delay, probe: later fn() -> Outcome }
 fn Check.run(self) -> Outcome { @probe() }
 
 // No other code asks to start a check, runs it, or says what its result was.
-claim never uses Journal.start_check except [run_if_allowed]
+claim never uses Journal.start_try except [run_if_allowed]
 claim never uses Check.run except [run_if_allowed]
-claim never uses Journal.finish_check except [run_if_allowed]
+claim never uses Journal.finish_try except [run_if_allowed]
 
 // Registers a check. It runs once, in a task of its own, `after` this long from the action's end.
 // If it panics or is stopped, it has failed, and the runbook goes on.
@@ -68,8 +69,8 @@ shared port Journal = Ledger {
   open_record,
   open_status,
   has_unfinished_checks,
-  start_check,
-  finish_check,
+  start_try,
+  finish_try,
   fail_unfinished_check,
   end_attempt,
   report,
@@ -213,42 +214,42 @@ fn verify(check: Check, id: CheckId, origin: MonotonicTime) {
 
 fn run_if_allowed(check: Check, id: CheckId, origin: MonotonicTime) -> Permission {
   claim before Check.run(_) {
-    last Journal.start_check(asked, _) returned :granted and asked == id
+    last Journal.start_try(asked, _) returned :granted and asked == id
   }
 
   // The ledger records a check as running when it allows it, so no such answer may be passed over.
-  claim Journal.start_check.calls.size <= 1
-  claim last Journal.start_check(_, _) returned answer and answer == result
+  claim Journal.start_try.calls.size <= 1
+  claim last Journal.start_try(_, _) returned answer and answer == result
   claim if result is :granted { Check.run called }
 
   // Nothing waits between the ledger's answer and the check's start, so the attempt can't end in
   // between.
   claim never uses tasks except [check, tasks.is_canceled]
   claim Check.run.calls.size <= 1
-  claim before Journal.start_check(_, now) { last since(origin) returned time and time == now }
+  claim before Journal.start_try(_, now) { last since(origin) returned time and time == now }
 
   // The ledger hears the check's own answer.
-  claim before Journal.finish_check(finished, outcome, _) {
+  claim before Journal.finish_try(finished, outcome, _) {
     finished == id and last Check.run(_) returned answer and answer == outcome
   }
 
   // It hears every failure, and hears a pass exactly when the check hadn't been stopped by its end.
   claim after Check.run(_) returned outcome {
     if outcome is :ok {
-      last was_stopped() returned is_stopped and (Journal.finish_check called) != is_stopped
+      last was_stopped() returned is_stopped and (Journal.finish_try called) != is_stopped
     } else {
-      Journal.finish_check called
+      Journal.finish_try called
     }
   }
 
-  permission = Journal.start_check(id, since(origin))
+  permission = Journal.start_try(id, since(origin))
   if permission is not :granted { return permission }
   outcome = check.run()
 
   // A check that was stopped may say `:ok` with its work half done. It gives no result, and so it
   // fails when its run ends.
   is_in_doubt = outcome is :ok and was_stopped()
-  if not is_in_doubt { Journal.finish_check(id, outcome, since(origin)) }
+  if not is_in_doubt { Journal.finish_try(id, outcome, since(origin)) }
   :granted
 }
 

@@ -181,6 +181,7 @@ test "each check waits its own delay from the action's end, and not for the othe
       state: :passed,
       started_at: 32s,
       finished_at: 32s,
+      tries: [TryRecord { started_at: 32s, finished_at: 32s, outcome: :ok }],
     },
     CheckRecord {
       name: "slow",
@@ -189,6 +190,7 @@ test "each check waits its own delay from the action's end, and not for the othe
       state: :passed,
       started_at: 7s,
       finished_at: 67s,
+      tries: [TryRecord { started_at: 7s, finished_at: 67s, outcome: :ok }],
     },
   ]
 }
@@ -618,6 +620,8 @@ test "the report says when a check started, and when it panicked" {
   expect check.state == :failed("it panicked")
     and check.started_at == 2s
     and check.finished_at == 5s
+  expect check.tries
+    == [TryRecord { started_at: 2s, finished_at: 5s, outcome: :failed("it panicked") }]
 }
 
 test "a check that panics has failed, even if its task panics again as it records that" {

@@ -377,7 +377,7 @@ test "none does when the stop comes just as checks are due to start and to answe
 // first. That handler runs none of a user's code, and nothing stands behind it.
 test "wherever a check's task panics, that check fails and its step isn't completed" {
   plan = CheckPlan { delay: :short, takes: :short, passes: true, ignores_cancel: false }
-  place = each("Journal.start_check", "Witness.see", "Journal.finish_check")
+  place = each("Journal.start_try", "Witness.see", "Journal.finish_try")
   simulate(replay: "task_panic({place}, {each(1..=3)})", () => {
     report = verifiers.run(
       () => [

@@ -3,10 +3,10 @@
 
 import ./records {
   Conclusion, Report, ActionRecord, AttemptRecord, CheckRecord, Delay, Elapsed, EndedAttempt,
-  Ending, Outcome, Position, Status, TryRecord,
+  Ending, Outcome, Policy, Position, Status, TryRecord,
 }
 
-pub data Registered { name: Text, delay: Delay }
+pub data Registered { name: Text, delay: Delay, policy: Policy = Policy {} }
 
 // An attempt's id is the number of attempts that ended before it, so no two have the same one.
 pub data CheckId { attempt: Size, index: Size }
@@ -107,12 +107,13 @@ fn schedule(check: Registered, action: ActionRecord) -> CheckRecord {
   CheckRecord {
     name: check.name,
     delay: check.delay,
+    policy: check.policy,
     earliest: action.ended_at + check.delay,
     state: if action.outcome is :ok { :waiting } else { :never_ran },
   }
 }
 
-// Asks whether a check may run now. If so, it's recorded as running, and is never let run again.
+// Asks whether a check may be tried now. If so, the try is recorded as under way.
 pub fn Ledger.start_try(edit self, id: CheckId, now: Elapsed) -> Permission {
   claim (result is :granted)
     == ((old self).check(id) is some(check)
@@ -146,19 +147,27 @@ pub fn Ledger.start_try(edit self, id: CheckId, now: Elapsed) -> Permission {
   if id.attempt != @ended.size { return :refused }
   edit record = @open else return :refused
   edit check = record.checks.get(id.index) else return :refused
-  if check.state is not :waiting { return :refused }
+  if check.state is not :waiting and check.state is not :running { return :refused }
 
   settled_for = now - record.action.ended_at
   if settled_for < check.delay { return :too_early(check.delay - settled_for) }
 
-  check.state = :running
-  check.started_at = now
+  if check.tries.last() is some(previous) {
+    finished_at = previous.finished_at else return :refused
+    paused_for = now - finished_at
+    if paused_for < check.policy.pause { return :too_early(check.policy.pause - paused_for) }
+  } else {
+    check.state = :running
+    check.started_at = now
+  }
+
   check.tries.push(TryRecord { started_at: now })
   :granted
 }
 
-// Records a running check's result. One that comes after its attempt has ended is discarded.
-pub fn Ledger.finish_try(edit self, id: CheckId, take outcome: Outcome, now: Elapsed) {
+// Records the result of a try that's under way, and returns whether another try is to follow. A
+// result that comes after its attempt has ended is discarded.
+pub fn Ledger.finish_try(edit self, id: CheckId, take outcome: Outcome, now: Elapsed) -> Bool {
   claim if (old self).check(id) is some(before) and before.state is :running {
     @check(id) is some(check) and finishes_at(before, check, now) and match old outcome {
       :ok => check.state is :passed
@@ -171,20 +180,35 @@ pub fn Ledger.finish_try(edit self, id: CheckId, take outcome: Outcome, now: Ela
   claim if id.attempt < @ended.size { identical(self, old self) }
   claim changes_only(old self, self, id)
 
-  if id.attempt != @ended.size { return }
-  edit record = @open else return
-  edit check = record.checks.get(id.index) else return
-  if check.state is not :running { return }
+  if id.attempt != @ended.size { return false }
+  edit record = @open else return false
+  edit check = record.checks.get(id.index) else return false
+  if check.tries.last() is not some(TryRecord { outcome: none, .. }) { return false }
 
   finish_open_try(edit check.tries, outcome, now)
-  check.finished_at = now
   check.state = match take outcome {
-    :ok => :passed
-    :failed(why) => :failed(why)
+    :ok if has_enough_passes(check) => :passed
+    :failed(why) if not has_time_to_try_again(check, record.action, now) => :failed(why)
+    else => return true
   }
+
+  check.finished_at = now
+  false
 }
 
-// For a check whose task has ended. If it gave no result it never will, so it has failed.
+fn has_enough_passes(check: CheckRecord) -> Bool {
+  check.tries.size >= check.policy.passes
+    and check.tries.last_items(check.policy.passes).all(each => each.outcome is some(:ok))
+}
+
+// This is in whole microseconds, since a sum of Durations stops at the end of their range.
+fn has_time_to_try_again(check: CheckRecord, action: ActionRecord, now: Elapsed) -> Bool {
+  closes_at = action.ended_at.micros() + check.delay.micros() + check.policy.window.micros()
+  now.micros() + check.policy.pause.micros() <= closes_at
+}
+
+// For a check whose task has ended or been stopped. It can't go on, so it has failed, and so has
+// any try that's under way.
 pub fn Ledger.fail_unfinished_check(edit self, id: CheckId, take why: Text, now: Elapsed) {
   claim if (old self).check(id) is some(before) and is_live(before) {
     @check(id) is some(check)

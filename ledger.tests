@@ -101,7 +101,7 @@ test "a step can be completed only when its last check has passed" {
     expect not ledger.end_attempt(:completed, 20s)
     expect ledger.start_try(id, 20s) == :granted
     expect not ledger.end_attempt(:completed, 20s)
-    ledger.finish_try(id, :ok, 20s)
+    expect not ledger.finish_try(id, :ok, 20s)
   }
 
   expect ledger.end_attempt(:completed, 20s)
@@ -109,10 +109,10 @@ test "a step can be completed only when its last check has passed" {
 
 test "a failed check stays failed, and one that never started can't pass" {
   var ledger = with_two_checks()
-  ledger.finish_try(queue, :ok, 20s)
+  expect not ledger.finish_try(queue, :ok, 20s)
   expect ledger.start_try(port_check, 20s) == :granted
-  ledger.finish_try(port_check, :failed("refused"), 21s)
-  ledger.finish_try(port_check, :ok, 22s)
+  expect not ledger.finish_try(port_check, :failed("refused"), 21s)
+  expect not ledger.finish_try(port_check, :ok, 22s)
   expect not ledger.end_attempt(:completed, 23s)
   expect ledger.end_attempt(:aborted, 23s)
   expect ledger.ended_states() == [[:never_ran, :failed("refused")]]
@@ -126,7 +126,7 @@ test "an earlier attempt's checks can't start, or pass in place of the new attem
   expect ledger.start_try(CheckId { attempt: 1, index: 1 }, 5s) == :granted
 
   expect ledger.start_try(queue, 1h) == :refused
-  ledger.finish_try(port_check, :ok, 1h)
+  expect not ledger.finish_try(port_check, :ok, 1h)
   expect ledger.end_attempt(:aborted, 1h)
   expect ledger.ended_states() == [[:never_ran, :discarded], [:never_ran, :discarded]]
 }
@@ -134,9 +134,9 @@ test "an earlier attempt's checks can't start, or pass in place of the new attem
 test "a try is in the record from its start, and has no result if its attempt ends first" {
   var ledger = with_two_checks()
   for id in [queue, port_check] { expect ledger.start_try(id, 20s) == :granted }
-  ledger.finish_try(port_check, :failed("refused"), 21s)
+  expect not ledger.finish_try(port_check, :failed("refused"), 21s)
   expect ledger.end_attempt(:retried, 22s)
-  ledger.finish_try(queue, :ok, 23s)
+  expect not ledger.finish_try(queue, :ok, 23s)
 
   expect ledger.ended[0].record.checks.map(check => check.tries) == [
     [TryRecord { started_at: 20s }],
@@ -148,4 +148,50 @@ test "a check that fails before it has started has no tries" {
   var ledger = with_two_checks()
   ledger.fail_unfinished_check(queue, "it was stopped", 4s)
   expect ledger.open_record().checks[0].tries.is_empty()
+}
+
+// Its one check is due at 13 s.
+fn with_policy(policy: Policy) -> Ledger {
+  var ledger = Ledger.new()
+  _ = ledger.open_attempt("drain", action(), [Registered { name: "queue", delay: 10s, policy }])
+  ledger
+}
+
+test "a try may start only once the one before has finished, and the pause has passed since" {
+  var ledger = with_policy(Policy { pause: 5s, passes: 2 })
+  expect ledger.start_try(queue, 13s) == :granted
+  expect ledger.start_try(queue, 1h) == :refused
+  expect ledger.finish_try(queue, :ok, 15s)
+  expect ledger.start_try(queue, 20s - 1us) == :too_early(1us)
+  expect ledger.start_try(queue, 20s) == :granted
+}
+
+test "a try counts once, even if it's answered twice" {
+  var ledger = with_policy(Policy { passes: 2 })
+  expect ledger.start_try(queue, 13s) == :granted
+  expect ledger.finish_try(queue, :ok, 13s)
+  expect not ledger.finish_try(queue, :ok, 14s)
+  expect ledger.open_status() == :pending
+}
+
+test "a window is counted from when its check is due, even if the first try starts late" {
+  var ledger = with_policy(Policy { window: 10s, pause: 2s })
+  expect ledger.start_try(queue, 20s) == :granted
+  finished_at = each(21s, 21s + 1us)
+  expect ledger.finish_try(queue, :failed("busy"), finished_at) == (finished_at == 21s)
+}
+
+test "a try that was due inside the window may start after it has closed" {
+  var ledger = with_policy(Policy { window: 1s })
+  expect ledger.start_try(queue, 13s) == :granted
+  expect ledger.finish_try(queue, :failed("busy"), 13s)
+  expect ledger.start_try(queue, 1h) == :granted
+}
+
+test "a window and a pause that run past the end of time are compared exactly" {
+  longest = Duration.from_seconds(Int.max_value())
+  var ledger = with_policy(Policy { window: longest, pause: longest })
+  expect ledger.start_try(queue, 13s) == :granted
+  finished_at = each(13s, 13s + 1us)
+  expect ledger.finish_try(queue, :failed("busy"), finished_at) == (finished_at == 13s)
 }

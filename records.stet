@@ -9,6 +9,20 @@ pub type Elapsed = Duration where it >= 0s
 // How long after its step's action a check waits.
 pub type Delay = Duration where it >= 0s
 
+// For how long after it's due a check may follow a failed try with another.
+pub type Window = Duration where it >= 0s
+
+// The time from the end of one try to the start of the next.
+pub type Pause = Duration where it > 0s
+
+// How many tries in a row have to pass.
+pub type Passes = Int where it >= 1
+
+pub const default_pause = 1s
+
+// How a check is tried. With the defaults, it's tried once.
+pub data Policy { window: Window = 0s, pause: Pause = default_pause, passes: Passes = 1 }
+
 // Why a step was skipped.
 pub type Reason = Text where not it.is_blank(), "can't be blank"
 
@@ -22,7 +36,7 @@ pub data Position { step_index: Size, number: Int }
 
 pub type CheckState =
   | waiting
-  | running
+  | running  // From its first try until it passes or fails, pauses included.
   | passed
   | failed(Text)
   | never_ran  // Its action failed, or its attempt ended first.
@@ -35,6 +49,7 @@ pub data TryRecord { started_at: Elapsed, finished_at: Elapsed? = none, outcome:
 pub data CheckRecord {
   name: Text,
   delay: Delay,
+  policy: Policy = Policy {},
   earliest: Elapsed,
   state: CheckState,
   started_at: Elapsed? = none,

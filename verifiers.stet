@@ -7,7 +7,7 @@ pub module
 
 import runs
 import tasks
-import ./ledger { CheckId, Ledger, Permission, Registered }
+import ./ledger { CheckId, Ledger, Registered }
 import ./records
 
 pub type ActionRecord = records.ActionRecord
@@ -20,11 +20,15 @@ pub type Elapsed = records.Elapsed
 pub type EndedAttempt = records.EndedAttempt
 pub type Ending = records.Ending
 pub type Outcome = records.Outcome
+pub type Passes = records.Passes
+pub type Pause = records.Pause
+pub type Policy = records.Policy
 pub type Position = records.Position
 pub type Reason = records.Reason
 pub type Report = records.Report
 pub type Status = records.Status
 pub type TryRecord = records.TryRecord
+pub type Window = records.Window
 
 // The action is called once for each attempt, and registers that attempt's checks. If it panics,
 // it has failed, and the runbook goes on.
@@ -36,7 +40,7 @@ pub data Step { name: Text, action: later fn(edit Checks) -> Outcome }
 // `enroll` tells the Roster of a check. An action's code can't reach that port itself.
 pub unique type Checks { list: List<Check>, enroll: later nonblocking fn(Registered) }
 
-type Check { name: Text, delay: Delay, probe: later fn() -> Outcome }
+type Check { name: Text, delay: Delay, policy: Policy, probe: later fn() -> Outcome }
 
 fn Check.run(self) -> Outcome { @probe() }
 
@@ -45,9 +49,20 @@ claim never uses Journal.start_try except [run_if_allowed]
 claim never uses Check.run except [run_if_allowed]
 claim never uses Journal.finish_try except [run_if_allowed]
 
-// Registers a check. It runs once, in a task of its own, `after` this long from the action's end.
-// If it panics or is stopped, it has failed, and the runbook goes on.
-pub fn Checks.add(edit self, take name: Text, after: Delay, take probe: later fn() -> Outcome) {
+// Registers a check. It's first tried, in a task of its own, `after` this long from the action's
+// end, and passes once `passes` tries in a row have. Its tries are `pause` apart. A failed try is
+// followed by another only if that would be due within `window` of when the first was.
+//
+// If a try panics or is stopped, the check has failed, and the runbook goes on.
+pub fn Checks.add(
+  edit self,
+  take name: Text,
+  after: Delay,
+  window: Window = 0s,
+  pause: Pause = records.default_pause,
+  passes: Passes = 1,
+  take probe: later fn() -> Outcome,
+) {
   // No check is dropped or merged with another, and its delay is kept exactly.
   claim @list.size == old @list.size + 1
     and @list.last() is some(added)
@@ -57,8 +72,9 @@ pub fn Checks.add(edit self, take name: Text, after: Delay, take probe: later fn
     @list[at].name == check.name and @list[at].delay == check.delay
   }
 
-  @enroll(Registered { name, delay: after })
-  @list.push(Check { name, delay: after, probe })
+  policy = Policy { window, pause, passes }
+  @enroll(Registered { name, delay: after, policy })
+  @list.push(Check { name, delay: after, policy, probe })
 }
 
 // Each call of `run` has a ledger of its own.
@@ -132,7 +148,12 @@ fn begin_attempt(step: Step, origin: MonotonicTime) -> Attempt {
     outcome = perform(step, edit checks)
     action = ActionRecord { started_at, ended_at: since(origin), outcome }
 
-    registered = checks.list.map(check => Registered { name: check.name, delay: check.delay })
+    registered = checks.list.map(check => Registered {
+      name: check.name,
+      delay: check.delay,
+      policy: check.policy,
+    })
+
     attempt = Journal.open_attempt(step.name, action, registered)
     for index, check in checks.list {
       start_run(check, CheckId { attempt, index }, origin, attempt_ended, check_finished)
@@ -196,31 +217,35 @@ fn start_run(
   )
 }
 
-// Waits until the ledger lets a check run, and runs it.
+// Tries a check each time that the ledger allows, until it has no more tries to come.
 fn verify(check: Check, id: CheckId, origin: MonotonicTime) {
   var pause = 0s
   while tasks.sleep(pause) is :woke {
     // A run that panics as it's stopped passes the panic to whoever stopped it, which may be the
     // operator. So a check's panic must not reach its run.
-    permission = tasks.isolated(() => run_if_allowed(check, id, origin)) catch tasks.StopReport(_) {
+    next = tasks.isolated(() => run_if_allowed(check, id, origin)) catch tasks.StopReport(_) {
       Journal.fail_unfinished_check(id, "it panicked", since(origin))
       return
     }
 
-    :too_early(left) = permission else return
-    pause = left
+    pause = next else return
   }
 }
 
-fn run_if_allowed(check: Check, id: CheckId, origin: MonotonicTime) -> Permission {
+// Makes one try at most. Returns how long to wait before asking again, or none if the check is
+// over.
+fn run_if_allowed(check: Check, id: CheckId, origin: MonotonicTime) -> Duration? {
   claim before Check.run(_) {
     last Journal.start_try(asked, _) returned :granted and asked == id
   }
 
   // The ledger records a check as running when it allows it, so no such answer may be passed over.
   claim Journal.start_try.calls.size <= 1
-  claim last Journal.start_try(_, _) returned answer and answer == result
-  claim if result is :granted { Check.run called }
+  claim last Journal.start_try(_, _) returned answer and match answer {
+    :granted => Check.run called
+    :too_early(left) => result == left
+    :refused => result is none
+  }
 
   // Nothing waits between the ledger's answer and the check's start, so the attempt can't end in
   // between.
@@ -242,15 +267,20 @@ fn run_if_allowed(check: Check, id: CheckId, origin: MonotonicTime) -> Permissio
     }
   }
 
-  permission = Journal.start_try(id, since(origin))
-  if permission is not :granted { return permission }
-  outcome = check.run()
+  outcome = match Journal.start_try(id, since(origin)) {
+    :granted => check.run()
+    :too_early(left) => return left
+    :refused => return none
+  }
 
-  // A check that was stopped may say `:ok` with its work half done. It gives no result, and so it
-  // fails when its run ends.
-  is_in_doubt = outcome is :ok and was_stopped()
-  if not is_in_doubt { Journal.finish_try(id, outcome, since(origin)) }
-  :granted
+  if was_stopped() {
+    // A try that was stopped may say `:ok` with its work half done. It then gives no result, and so
+    // its check fails when its run ends.
+    if outcome is :failed(why) { Journal.fail_unfinished_check(id, why, since(origin)) }
+    return none
+  }
+
+  if Journal.finish_try(id, outcome, since(origin)) { check.policy.pause } else { none }
 }
 
 // A claim can name this, and can't name `tasks.is_canceled`.

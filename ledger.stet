@@ -167,9 +167,9 @@ pub fn Ledger.start_try(edit self, id: CheckId, now: Elapsed) -> Permission {
 
 // Records the result of a try that's under way, and returns whether another try is to follow. A
 // result that comes after its attempt has ended is discarded.
-pub fn Ledger.finish_try(edit self, id: CheckId, take outcome: Outcome, now: Elapsed) -> Bool {
+pub fn Ledger.finish_try(edit self, id: CheckId, take answer: Outcome, now: Elapsed) -> Bool {
   claim if (old self).check(id) is some(before) and before.state is :running {
-    @check(id) is some(check) and finishes_at(before, check, now) and match old outcome {
+    @check(id) is some(check) and finishes_at(before, check, now) and match old answer {
       :ok => check.state is :passed
       :failed(why) => check.state == :failed(why)
     }
@@ -183,8 +183,10 @@ pub fn Ledger.finish_try(edit self, id: CheckId, take outcome: Outcome, now: Ela
   if id.attempt != @ended.size { return false }
   edit record = @open else return false
   edit check = record.checks.get(id.index) else return false
-  if check.tries.last() is not some(TryRecord { outcome: none, .. }) { return false }
+  some(TryRecord { started_at, outcome: none, .. }) = check.tries.last() else return false
 
+  is_late = check.policy.time_limit is some(limit) and now - started_at >= limit
+  outcome: Outcome = if is_late { :failed("it timed out") } else { answer }
   finish_open_try(edit check.tries, outcome, now)
   check.state = match take outcome {
     :ok if has_enough_passes(check) => :passed

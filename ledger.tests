@@ -195,3 +195,13 @@ test "a window and a pause that run past the end of time are compared exactly" {
   finished_at = each(13s, 13s + 1us)
   expect ledger.finish_try(queue, :failed("busy"), finished_at) == (finished_at == 13s)
 }
+
+test "a try that takes its time limit or longer has timed out, whatever it says" {
+  var ledger = with_policy(Policy { time_limit: 2s })
+  answer = each(Outcome.ok, Outcome.failed("busy"))
+  takes = each(2s - 1us, 2s, 1h)
+  expect ledger.start_try(queue, 20s) == :granted
+  expect not ledger.finish_try(queue, answer, 20s + takes)
+  expect ledger.open_record().checks[0].tries[0].outcome
+    == if takes < 2s { answer } else { :failed("it timed out") }
+}

@@ -18,10 +18,18 @@ pub type Pause = Duration where it > 0s
 // How many tries in a row have to pass.
 pub type Passes = Int where it >= 1
 
+// A try that takes this long has failed.
+pub type TimeLimit = Duration where it > 0s
+
 pub const default_pause = 1s
 
 // How a check is tried. With the defaults, it's tried once.
-pub data Policy { window: Window = 0s, pause: Pause = default_pause, passes: Passes = 1 }
+pub data Policy {
+  window: Window = 0s,
+  pause: Pause = default_pause,
+  passes: Passes = 1,
+  time_limit: TimeLimit? = none,
+}
 
 // Why a step was skipped.
 pub type Reason = Text where not it.is_blank(), "can't be blank"

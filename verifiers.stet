@@ -27,6 +27,7 @@ pub type Position = records.Position
 pub type Reason = records.Reason
 pub type Report = records.Report
 pub type Status = records.Status
+pub type TimeLimit = records.TimeLimit
 pub type TryRecord = records.TryRecord
 pub type Window = records.Window
 
@@ -42,7 +43,11 @@ pub unique type Checks { list: List<Check>, enroll: later nonblocking fn(Registe
 
 type Check { name: Text, delay: Delay, policy: Policy, probe: later fn() -> Outcome }
 
-fn Check.run(self) -> Outcome { @probe() }
+// The ledger judges whether a try was in time, since one that never waits isn't cut short.
+fn Check.run(self) -> Outcome {
+  limit = @policy.time_limit else return @probe()
+  tasks.limit_waits(limit, () => @probe())
+}
 
 // No other code asks to start a check, runs it, or says what its result was.
 claim never uses Journal.start_try except [run_if_allowed]
@@ -53,7 +58,8 @@ claim never uses Journal.finish_try except [run_if_allowed]
 // end, and passes once `passes` tries in a row have. Its tries are `pause` apart. A failed try is
 // followed by another only if that would be due within `window` of when the first was.
 //
-// If a try panics or is stopped, the check has failed, and the runbook goes on.
+// A try is canceled at `time_limit`, and has then failed with "it timed out". If one panics or is
+// stopped, the check has failed, and the runbook goes on.
 pub fn Checks.add(
   edit self,
   take name: Text,
@@ -61,6 +67,7 @@ pub fn Checks.add(
   window: Window = 0s,
   pause: Pause = records.default_pause,
   passes: Passes = 1,
+  time_limit: TimeLimit? = none,
   take probe: later fn() -> Outcome,
 ) {
   // No check is dropped or merged with another, and its delay is kept exactly.
@@ -72,7 +79,7 @@ pub fn Checks.add(
     @list[at].name == check.name and @list[at].delay == check.delay
   }
 
-  policy = Policy { window, pause, passes }
+  policy = Policy { window, pause, passes, time_limit }
   @enroll(Registered { name, delay: after, policy })
   @list.push(Check { name, delay: after, policy, probe })
 }
@@ -249,7 +256,7 @@ fn run_if_allowed(check: Check, id: CheckId, origin: MonotonicTime) -> Duration?
 
   // Nothing waits between the ledger's answer and the check's start, so the attempt can't end in
   // between.
-  claim never uses tasks except [check, tasks.is_canceled]
+  claim never uses tasks except [check, tasks.is_canceled, tasks.limit_waits]
   claim Check.run.calls.size <= 1
   claim before Journal.start_try(_, now) { last since(origin) returned time and time == now }
 

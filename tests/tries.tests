@@ -259,3 +259,122 @@ test "a check can still be registered by position alone, or with every label" {
 
   expect report.conclusion == :completed
 }
+
+const timed_out = Outcome.failed("it timed out")
+
+fn hold_off_cancel(time: Duration) { _ = tasks.uncanceled(1h, () => tasks.sleep(time)) }
+
+fn pass_slowly() -> Outcome {
+  match Calls.note("port") {
+    1 => _ = tasks.sleep(1h)
+    2 => hold_off_cancel(5s)
+    3 => _ = tasks.sleep(3s)
+    else => _ = tasks.sleep(1s)
+  }
+
+  :ok
+}
+
+test "a try that reaches its time limit has failed, and the pause counts from its end" {
+  report = drain(
+    checks => checks.add("port", after: 1s, window: 20s, pause: 2s, time_limit: 3s, pass_slowly),
+    complete_or_abort,
+  )
+
+  expect Calls.times("port") == [1s, 6s, 13s, 18s]
+  expect report.conclusion == :completed and report.attempts[0].ended_at == 19s
+  expect first_check(report).tries == [
+    tried(1s, 4s, timed_out),
+    tried(6s, 11s, timed_out),
+    tried(13s, 16s, timed_out),
+    tried(18s, 19s, :ok),
+  ]
+}
+
+fn hang() -> Outcome {
+  _ = tasks.sleep(1h)
+  :ok
+}
+
+test "a check with only a time limit is tried once" {
+  report =
+    drain(checks => checks.add("port answers", after: 1s, time_limit: 2s, hang), complete_or_abort)
+
+  expect first_check(report).state == :failed("it timed out")
+  expect first_check(report).tries == [tried(1s, 3s, timed_out)]
+}
+
+test "a check that's given no time limit has none, even after 60 years" {
+  report = drain(
+    checks => checks.add("port", after: 0s, () => {
+      for _ in 0..4 { _ = tasks.sleep(forever / 2) }
+      :ok
+    }),
+    complete_or_abort,
+  )
+
+  expect first_check(report).tries == [tried(0s, forever * 2, :ok)]
+}
+
+test "a try that panics past its time limit fails its check at once" {
+  sim.allow_panics(1)
+  report = drain(
+    checks => checks.add("port", after: 0s, window: 1h, time_limit: 2s, () => {
+      hold_off_cancel(5s)
+      panic("a bug in the check")
+    }),
+    complete_or_abort,
+  )
+
+  expect first_check(report).state == :failed("it panicked")
+  expect first_check(report).tries == [tried(0s, 5s, :failed("it panicked"))]
+}
+
+fn ignore_every_cancel() -> Outcome {
+  loop { _ = tasks.sleep(1s) }
+}
+
+test "so does one that goes on trying to wait, which the runtime ends with a panic" {
+  report = drain(
+    checks => checks.add("port", after: 0s, window: 1h, time_limit: 2s, ignore_every_cancel),
+    complete_or_abort,
+  )
+
+  expect first_check(report).state == :failed("it panicked") and first_check(report).tries.size == 1
+}
+
+test "so does one that's stopped, before its time limit or past it" {
+  (outcome, why) = each((Outcome.ok, "it was stopped"), (jobs_left, "3 jobs are left"))
+  stopped_at = each(1s, 2s, 3s)
+  report = drain(
+    checks => checks.add("queue empty", after: 0s, window: 1h, time_limit: 2s, () => {
+      hold_off_cancel(5s)
+      outcome
+    }),
+    attempt => stop_checks_after(stopped_at, attempt),
+  )
+
+  expect first_check(report).state == :failed(why)
+  expect first_check(report).tries == [tried(0s, 5s, :failed(why))]
+}
+
+test "a try's time limit doesn't reach a run that it starts" {
+  report = drain(
+    checks => checks.add("port", after: 0s, time_limit: 2s, () => {
+      _ = runs.start(() => { _ = Calls.note("{tasks.sleep(1m)}") })
+      :ok
+    }),
+    complete_or_abort,
+  )
+
+  expect report.conclusion == :completed and Calls.times("woke") == [1m]
+}
+
+test "a time limit that isn't above zero panics" {
+  sim.allow_panics(1)
+  limit = each(0s, -1us)
+  report =
+    drain(checks => checks.add("port", after: 0s, time_limit: limit, () => :ok), complete_or_abort)
+  record = report.attempts[0].record
+  expect record.action.outcome == :failed("it panicked") and record.checks.is_empty()
+}

@@ -1,7 +1,7 @@
 // How a report reads as text.
 
 import error
-import ./records { ActionRecord, CheckRecord, Conclusion, EndedAttempt, Ending, Report }
+import ./records { ActionRecord, CheckRecord, Conclusion, EndedAttempt, Ending, Report, TryRecord }
 
 // Names, reasons and failures may hold a command's output, so they're escaped. Otherwise a line
 // break in one could pass for a line of the report.
@@ -21,7 +21,11 @@ fn attempt_lines(attempt: EndedAttempt) -> List<Text> {
     "  action: {action_text(record.action)}",
   ]
 
-  for check in record.checks { lines.push("  {check_text(check)}") }
+  for check in record.checks {
+    lines.push("  {check_text(check)}")
+    for line in try_lines(check) { lines.push("    {line}") }
+  }
+
   lines
 }
 
@@ -56,6 +60,32 @@ fn check_text(check: CheckRecord) -> Text {
     :failed(why) => ", failed: {escaped(why)}"
     :never_ran => ", never ran"
     :discarded => ", result discarded"
+  }
+}
+
+// A check that can only be tried once has none, since its own line says it all.
+fn try_lines(check: CheckRecord) -> List<Text> {
+  var lines = List<Text>(), first = 1
+  if check.policy.window == 0s and check.policy.passes == 1 { return lines }
+
+  for alike in check.tries.chunks_by(each => each.outcome) {
+    last = first + alike.size - 1
+    title = if first == last { "try {first}" } else { "tries {first} to {last}" }
+    lines.push("{title}: {tries_text(alike[0], alike[alike.size - 1])}")
+    first = last + 1
+  }
+
+  lines
+}
+
+// A report has only ended attempts, so a try with no outcome will never have one.
+fn tries_text(first: TryRecord, last: TryRecord) -> Text {
+  var text = "ran from {time_text(first.started_at)}"
+  if last.finished_at is some(finish) { text.add(" to {time_text(finish)}") }
+  text + match last.outcome {
+    some(:ok) => ", passed"
+    some(:failed(why)) => ", failed: {escaped(why)}"
+    none => ", result discarded"
   }
 }
 

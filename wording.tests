@@ -1,4 +1,4 @@
-import ./records { AttemptRecord, CheckState, Outcome, Position }
+import ./records { AttemptRecord, CheckState, Outcome, Policy, Position }
 
 fn attempt(number: Int, outcome: Outcome, checks: [CheckRecord], ending: Ending) -> EndedAttempt {
   EndedAttempt {
@@ -105,4 +105,44 @@ test time_text {
   999us  => "0.000s"
   1.007s => "1.007s"
   100h   => "360000.000s"
+}
+
+// Each try takes 1 s, and they start 10 s apart.
+fn check_with_tries(policy: Policy, outcomes: [Outcome?]) -> CheckRecord {
+  tries = List.filled_by(outcomes.size, at => TryRecord {
+    started_at: at * 10s,
+    finished_at: if outcomes[at] is none { none } else { at * 10s + 1s },
+    outcome: outcomes[at],
+  })
+
+  CheckRecord { name: "queue", delay: 0s, policy, earliest: 0s, state: :discarded, tries }
+}
+
+test "neighboring tries share a line only if they have the same outcome and failure" {
+  busy = Outcome.failed("busy")
+  outcomes: List<Outcome?> = [busy, busy, :failed("down"), busy, :ok, :ok, :ok, none]
+  expect try_lines(check_with_tries(Policy { window: 1h, passes: 4 }, outcomes)) == [
+    "tries 1 to 2: ran from 0.000s to 11.000s, failed: busy",
+    "try 3: ran from 20.000s to 21.000s, failed: down",
+    "try 4: ran from 30.000s to 31.000s, failed: busy",
+    "tries 5 to 7: ran from 40.000s to 61.000s, passed",
+    "try 8: ran from 70.000s, result discarded",
+  ]
+}
+
+test "tries are listed only if there's a window, or more than one pass is needed" {
+  (policy, line_count) = each(
+    (Policy {}, 0),
+    (Policy { pause: 5s, time_limit: 2s }, 0),
+    (Policy { window: 1us }, 1),
+    (Policy { passes: 2 }, 1),
+  )
+
+  expect try_lines(check_with_tries(policy, [:ok])).size == line_count
+  expect try_lines(check_with_tries(policy, [])).is_empty()
+}
+
+test "a try's failure is escaped" {
+  check = check_with_tries(Policy { window: 1h }, [:failed("x\nRunbook completed")])
+  expect try_lines(check) == [`try 1: ran from 0.000s to 1.000s, failed: x\u{a}Runbook completed`]
 }

@@ -48,6 +48,12 @@ fn complete_or_abort(take attempt: Attempt) {
 
 fn first_check(report: Report) -> CheckRecord { report.attempts[0].record.checks[0] }
 
+// The report's lines, without the first and the last.
+fn attempt_lines(report: Report) -> List<Text> {
+  lines = "{report}".lines().map(line => "{line}")
+  lines[1..lines.size - 1]
+}
+
 fn tried(from: Duration, to: Duration, outcome: Outcome) -> TryRecord {
   TryRecord { started_at: from, finished_at: to, outcome }
 }
@@ -79,6 +85,13 @@ test "a check keeps trying until it passes, and its attempt is pending meanwhile
   )
 
   expect Calls.times("drain") == [0s] and Calls.times("queue") == [5s, 15s, 25s]
+  expect attempt_lines(report) == [
+    "drain, attempt 1: completed at 25.000s",
+    "  action: ran from 0.000s to 0.000s, succeeded",
+    "  check queue empty: due at 5.000s, ran from 5.000s to 25.000s, passed",
+    "    tries 1 to 2: ran from 5.000s to 15.000s, failed: 3 jobs are left",
+    "    try 3: ran from 25.000s to 25.000s, passed",
+  ]
   expect report.conclusion == :completed and report.attempts[0].ended_at == 25s
 }
 
@@ -143,6 +156,15 @@ test "a retry ends a check's tries, and the new attempt starts with no passes" {
   expect Calls.times("port") == [1s, 4s, 8s]
   expect first_check(report).state == :discarded and first_check(report).tries == [first_try]
   expect report.attempts[1].ending == :completed and report.attempts[1].ended_at == 8s
+  expect attempt_lines(report)[2..5] == [
+    "  check port answers: due at 1.000s, ran from 1.000s, result discarded",
+    if takes == 0s {
+      "    try 1: ran from 1.000s to 1.000s, passed"
+    } else {
+      "    try 1: ran from 1.000s, result discarded"
+    },
+    "drain, attempt 2: completed at 8.000s",
+  ]
 }
 
 test "the new attempt has a new window" {
@@ -289,6 +311,10 @@ test "a try that reaches its time limit has failed, and the pause counts from it
     tried(13s, 16s, timed_out),
     tried(18s, 19s, :ok),
   ]
+  expect attempt_lines(report)[3..] == [
+    "    tries 1 to 3: ran from 1.000s to 16.000s, failed: it timed out",
+    "    try 4: ran from 18.000s to 19.000s, passed",
+  ]
 }
 
 fn hang() -> Outcome {
@@ -302,6 +328,8 @@ test "a check with only a time limit is tried once" {
 
   expect first_check(report).state == :failed("it timed out")
   expect first_check(report).tries == [tried(1s, 3s, timed_out)]
+  expect attempt_lines(report)[2..]
+    == ["  check port answers: due at 1.000s, ran from 1.000s to 3.000s, failed: it timed out"]
 }
 
 test "a check that's given no time limit has none, even after 60 years" {
@@ -377,4 +405,15 @@ test "a time limit that isn't above zero panics" {
     drain(checks => checks.add("port", after: 0s, time_limit: limit, () => :ok), complete_or_abort)
   record = report.attempts[0].record
   expect record.action.outcome == :failed("it panicked") and record.checks.is_empty()
+}
+
+test "an hour of tries is all in the record, and takes one line of text" {
+  report = drain(
+    checks => checks.add("port", after: 0s, window: 1h, () => :failed("no answer")),
+    complete_or_abort,
+  )
+
+  expect first_check(report).tries.size == 3601
+  expect attempt_lines(report)[3..]
+    == ["    tries 1 to 3601: ran from 0.000s to 3600.000s, failed: no answer"]
 }

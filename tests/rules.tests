@@ -5,7 +5,7 @@ import runs
 import sim
 import tasks
 import verifiers {
-  Attempt, CheckState, Checks, EndedAttempt, Ending, Outcome, Report, Step, Verdict,
+  Attempt, CheckState, Checks, EndedAttempt, Ending, Outcome, Report, Step, TryRecord, Verdict,
 }
 
 // There are few lengths, so that a check is often due at the moment when the operator acts.
@@ -15,7 +15,33 @@ table Span | time: Duration {
   long     | 2s
 }
 
-data CheckPlan { delay: Span, takes: Span, passes: Bool, ignores_cancel: Bool }
+type SomeTime = Span where it is not :instant
+
+data TryPlan { takes: Span, passes: Bool, ignores_cancel: Bool = false }
+
+// A plan for each try in turn. The last one goes for any that follow it.
+type TryPlans = List<TryPlan> where 1 <= it.size <= 3
+type PassesNeeded = Int where 1 <= it <= 3
+
+data Trying { window: Span, pause: SomeTime, passes: PassesNeeded, time_limit: SomeTime? }
+
+// A check with no `trying` is registered with its delay alone.
+data CheckPlan { delay: Span, tries: TryPlans, trying: Trying? = none }
+
+fn CheckPlan.try_plan(self, number: Int) -> TryPlan { @tries[min(number, @tries.size - 1)] }
+
+// Windows are twice as long as other spans, to leave room for several tries.
+fn CheckPlan.policy(self) -> verifiers.Policy {
+  trying = @trying
+    else return verifiers.Policy { window: 0s, pause: 1s, passes: 1, time_limit: none }
+  verifiers.Policy {
+    window: trying.window.time * 2,
+    pause: trying.pause.time,
+    passes: trying.passes,
+    time_limit: if trying.time_limit is some(limit) { limit.time } else { none },
+  }
+}
+
 type CheckPlans = List<CheckPlan> where it.size <= 3
 type ActionEnd = succeeded | failed | panicked(PanicPlace)
 type PanicPlace = before_waiting | after_waiting | in_all | in_map | in_cleanup
@@ -49,12 +75,13 @@ fn plan_of(plans: [AttemptPlan], attempt: Int) -> AttemptPlan {
   }
 }
 
-// Each event's first number is its attempt's, counting through the whole runbook.
+// Each event's first number is its attempt's, counting through the whole runbook. A try's others
+// are its check's and its own.
 type Event =
   | action_began(Int, Int)
   | action_ended(Int)
-  | check_began(Int, Int)
-  | check_answered(Int, Int)
+  | try_began(Int, Int, Int)
+  | try_answered(Int, Int, Int)
   | checks_stopped(Int)
   | ended(Int, Ending)
 
@@ -85,7 +112,7 @@ fn act(runbook: Int, plans: [AttemptPlan], step: Int, edit checks: Checks) -> Ou
   plan = plan_of(plans, attempt)
   Witness.see(runbook, :action_began(attempt, step))
   for index, check in plan.checks {
-    checks.add("{index}", after: check.delay.time, () => probe(runbook, attempt, index, check))
+    register(edit checks, "{index}", check, () => probe(runbook, attempt, index, check))
   }
 
   if plan.action_end is :panicked(place) {
@@ -97,6 +124,12 @@ fn act(runbook: Int, plans: [AttemptPlan], step: Int, edit checks: Checks) -> Ou
   _ = tasks.sleep(plan.action_takes.time)
   Witness.see(runbook, :action_ended(attempt))
   outcome_of(not plan.action_fails())
+}
+
+fn register(edit checks: Checks, name: Str, check: CheckPlan, take call: later fn() -> Outcome) {
+  if check.trying is none { return checks.add(name, after: check.delay.time, call) }
+  verifiers.Policy { window, pause, passes, time_limit } = check.policy()
+  checks.add(name, after: check.delay.time, window, pause, passes, time_limit, call)
 }
 
 fn panic_in(place: PanicPlace, after: Span, runbook: Int, attempt: Int) {
@@ -129,15 +162,17 @@ fn allow_planned_panics(plans: [AttemptPlan]) {
 }
 
 fn probe(runbook: Int, attempt: Int, index: Int, check: CheckPlan) -> Outcome {
-  Witness.see(runbook, :check_began(attempt, index))
-  if check.ignores_cancel {
-    _ = tasks.uncanceled(1m, () => tasks.sleep(check.takes.time))
+  number = tries_seen(Witness.sightings(runbook), attempt, index, check).size
+  plan = check.try_plan(number)
+  Witness.see(runbook, :try_began(attempt, index, number))
+  if plan.ignores_cancel {
+    _ = tasks.uncanceled(1m, () => tasks.sleep(plan.takes.time))
   } else {
-    _ = tasks.sleep(check.takes.time)
+    _ = tasks.sleep(plan.takes.time)
   }
 
-  Witness.see(runbook, :check_answered(attempt, index))
-  outcome_of(check.passes)
+  Witness.see(runbook, :try_answered(attempt, index, number))
+  outcome_of(plan.passes)
 }
 
 // An ending is noted before it's made, since a check that's canceled may answer at once.
@@ -154,8 +189,10 @@ fn operate(runbook: Int, plans: [AttemptPlan], take attempt: Attempt) {
     }
     :wait_for_all => {
       verdict = attempt.wait_for_all()
-      is_sound = not plan.action_fails() and plan.checks.all(check => check.passes)
-      expect verdict == if is_sound { :passed } else { :failed }
+      seen = Witness.sightings(runbook)
+      expect verdict == verdict_seen(seen, number, plan)
+      expect plan.action_fails()
+        or states_seen(seen, number, plan).all(state => state is :passed | :failed(_))
     }
   }
 
@@ -176,19 +213,12 @@ fn operate(runbook: Int, plans: [AttemptPlan], take attempt: Attempt) {
 }
 
 fn every_passed(seen: [Sighting], attempt: Int, plan: AttemptPlan) -> Bool {
-  for index, check in plan.checks {
-    if not check.passes or find(seen, :check_answered(attempt, index)) is none { return false }
-  }
-
-  true
+  states_seen(seen, attempt, plan).all(state => state is :passed)
 }
 
 fn verdict_seen(seen: [Sighting], attempt: Int, plan: AttemptPlan) -> Verdict {
-  if plan.action_fails() { return :failed }
-  for index, check in plan.checks {
-    if not check.passes and find(seen, :check_answered(attempt, index)) is not none {
-      return :failed
-    }
+  if plan.action_fails() or states_seen(seen, attempt, plan).any(state => state is :failed(_)) {
+    return :failed
   }
 
   if every_passed(seen, attempt, plan) { :passed } else { :pending }
@@ -213,7 +243,7 @@ fn give_up(runbook: Int, number: Int, choice: Choice, take attempt: Attempt) {
 
 fn find(seen: [Sighting], event: Event) -> Int? { seen.find_where(each => each.event == event) }
 
-fn run_and_judge(runbook: Int, plans: [AttemptPlan]) {
+fn run_and_judge(runbook: Int, plans: [AttemptPlan], max_lateness: Duration = forever) {
   origin = Clock.monotonic()
   report = verifiers.run(
     () => List.filled_by(step_count, step => Step {
@@ -236,11 +266,12 @@ fn run_and_judge(runbook: Int, plans: [AttemptPlan]) {
       :panicked(_) => :failed("it panicked")
     }
 
-    judge_times(seen[..end + 1], origin, number, attempt)
+    judge_times(seen[..end + 1], origin, number, plan, attempt)
     for index, check in plan.checks {
-      judge_start(seen, number, index, plan, end)
+      judge_starts(seen, number, index, plan, end, max_lateness)
       expect attempt.record.checks[index].name == "{index}"
       expect attempt.record.checks[index].delay == check.delay.time
+      expect attempt.record.checks[index].policy == check.policy()
       expect attempt.record.checks[index].state == state_seen(seen[..end], number, index, check)
     }
   }
@@ -269,7 +300,13 @@ fn time_of(seen: [Sighting], origin: MonotonicTime, event: Event) -> Duration? {
 }
 
 // The report has each time that was seen up to the attempt's end, and no other.
-fn judge_times(seen: [Sighting], origin: MonotonicTime, number: Int, attempt: EndedAttempt) {
+fn judge_times(
+  seen: [Sighting],
+  origin: MonotonicTime,
+  number: Int,
+  plan: AttemptPlan,
+  attempt: EndedAttempt,
+) {
   action = attempt.record.action
   step = attempt.record.position.step_index
   expect time_of(seen, origin, :action_began(number, step)) == action.started_at
@@ -277,33 +314,97 @@ fn judge_times(seen: [Sighting], origin: MonotonicTime, number: Int, attempt: En
   expect time_of(seen, origin, :ended(number, attempt.ending)) == attempt.ended_at
   for index, check in attempt.record.checks {
     expect check.earliest == action.ended_at + check.delay
-    expect check.started_at == time_of(seen, origin, :check_began(number, index))
-    expect check.finished_at == time_of(seen, origin, :check_answered(number, index))
+    expect check.started_at == time_of(seen, origin, :try_began(number, index, 0))
+    tries = tries_seen(seen, number, index, plan.checks[index])
+    expect check.tries == tries.map(each => TryRecord {
+      started_at: each.began - origin,
+      finished_at: if each.answered is some(at) { at - origin } else { none },
+      outcome: each.outcome,
+    })
+
+    is_over = check.state is :passed | :failed(_)
+    expect check.finished_at == if is_over { check.tries.last()?.finished_at } else { none }
   }
 }
 
-// A check begins at most once, after its delay and before its attempt's end.
-fn judge_start(seen: [Sighting], attempt: Int, index: Int, plan: AttemptPlan, end: Int) {
-  began = find(seen, :check_began(attempt, index)) else return
+// Each try begins before its attempt's end, and after the delay or the pause that it follows.
+fn judge_starts(
+  seen: [Sighting],
+  attempt: Int,
+  index: Int,
+  plan: AttemptPlan,
+  end: Int,
+  max_lateness: Duration,
+) {
+  check = plan.checks[index]
+  for number in 0..tries_seen(seen, attempt, index, check).size {
+    (event, wait) = if number == 0 {
+      (Event.action_ended(attempt), check.delay.time)
+    } else {
+      (Event.try_answered(attempt, index, number - 1), check.policy().pause)
+    }
+
+    before = find(seen, event) else panic("a try began too soon")
+    began = find(seen, :try_began(attempt, index, number)) else panic("a try is missing")
+    expect not plan.action_fails() and before < began < end
+    expect 0s <= seen[began].at - (seen[before].at + wait) <= max_lateness
+  }
+}
+
+data TrySeen { began: MonotonicTime, answered: MonotonicTime? = none, outcome: Outcome? = none }
+
+fn tries_seen(seen: [Sighting], attempt: Int, index: Int, check: CheckPlan) -> List<TrySeen> {
+  var tries = List<TrySeen>()
+  for sighting in seen {
+    if sighting.event == :try_began(attempt, index, tries.size) {
+      tries.push(TrySeen { began: sighting.at })
+    } else if sighting.event == :try_answered(attempt, index, tries.size - 1) {
+      said = outcome_of(check.try_plan(tries.size - 1).passes)
+      edit last = tries[tries.size - 1]
+      is_late = check.policy().time_limit is some(limit) and sighting.at >= last.began + limit
+      last.answered = sighting.at
+      last.outcome = if is_late { :failed("it timed out") } else { said }
+    }
+  }
+
+  tries
+}
+
+// What a check's state would be if its attempt ended now. No try follows one that decides it.
+fn state_seen(seen: [Sighting], attempt: Int, index: Int, check: CheckPlan) -> CheckState {
   action_ended = find(seen, :action_ended(attempt)) else panic("the action never ended")
-  expect not plan.action_fails() and action_ended < began < end
-  expect seen[began].at >= seen[action_ended].at + plan.checks[index].delay.time
-  expect find(seen[began + 1..], :check_began(attempt, index)) is none
+  policy = check.policy()
+  closes_at = seen[action_ended].at + check.delay.time + policy.window
+  var state = CheckState.never_ran, count = 0
+  for each in tries_seen(seen, attempt, index, check) {
+    expect state is :never_ran | :discarded
+    state = :discarded
+    answered = each.answered else continue
+    if each.outcome is some(:failed(why)) {
+      count = 0
+      if answered + policy.pause > closes_at { state = :failed(why) }
+    } else {
+      count += 1
+      if count == policy.passes { state = :passed }
+    }
+  }
+
+  state
 }
 
-fn state_seen(before_end: [Sighting], attempt: Int, index: Int, check: CheckPlan) -> CheckState {
-  if find(before_end, :check_answered(attempt, index)) is not none {
-    if check.passes { :passed } else { :failed("no") }
-  } else if find(before_end, :check_began(attempt, index)) is not none {
-    :discarded
-  } else {
-    :never_ran
-  }
+fn states_seen(seen: [Sighting], attempt: Int, plan: AttemptPlan) -> List<CheckState> {
+  List.filled_by(plan.checks.size, index => state_seen(seen, attempt, index, plan.checks[index]))
 }
 
 test "the rules hold, and the report says what happened" (plans: Plans) {
   allow_planned_panics(plans)
   run_and_judge(0, plans)
+}
+
+test "if no task is resumed late, each try starts just when it's due" (plans: Plans) {
+  sim.set_max_delay(0ms)
+  allow_planned_panics(plans)
+  run_and_judge(0, plans, max_lateness: 0s)
 }
 
 // A panic in a check's task rightly fails a check whose plan says that it passes. So these
@@ -320,8 +421,11 @@ test "they hold when a retry comes just as checks are due to start and to answer
     action_takes: :instant,
     action_end: :succeeded,
     checks: [
-      CheckPlan { delay: :short, takes: :instant, passes: true, ignores_cancel: false },
-      CheckPlan { delay: :instant, takes: :short, passes: true, ignores_cancel: true },
+      CheckPlan { delay: :short, tries: [TryPlan { takes: :instant, passes: true }] },
+      CheckPlan {
+        delay: :instant,
+        tries: [TryPlan { takes: :short, passes: true, ignores_cancel: true }],
+      },
     ],
     patience: :sleep(:short),
     tries_to_complete: true,
@@ -329,6 +433,21 @@ test "they hold when a retry comes just as checks are due to start and to answer
   }
 
   simulate(except: [:task_panic], () => run_and_judge(0, [racing, racing, racing]))
+}
+
+test "and when it comes just as a pause ends, or a try reaches its time limit" {
+  trying = Trying { window: :long, pause: :short, passes: 2, time_limit: :short }
+  racing = AttemptPlan {
+    ..plan_of([], 0),
+    checks: [
+      CheckPlan { delay: :instant, tries: [TryPlan { takes: :instant, passes: true }], trying },
+      CheckPlan { delay: :instant, tries: [TryPlan { takes: :long, passes: true }], trying },
+    ],
+    patience: :sleep(:short),
+    otherwise: :retry,
+  }
+
+  simulate(except: [:task_panic], () => run_and_judge(0, [racing, racing]))
 }
 
 // Stops a step's checks after a while, and then tries to complete it.
@@ -349,13 +468,21 @@ fn stop_and_judge(checks: CheckPlans, patience: Span) {
   before_stop = seen[..find(seen, :checks_stopped(0)) else panic("nothing was stopped")]
   expect (report.conclusion is :completed) == every_passed(before_stop, 0, plans[0])
   for index, check in checks {
-    answer = Event.check_answered(0, index)
-    expect report.attempts[0].record.checks[index].state
-      == if check.passes {
-        if find(before_stop, answer) is none { :failed("it was stopped") } else { :passed }
+    state = state_seen(before_stop, 0, index, check)
+    answered = tries_seen(before_stop, 0, index, check).count(each => each.answered is not none)
+    fails_as_stopped = find(seen, :try_answered(0, index, answered)) is not none
+      and not check.try_plan(answered).passes
+
+    record = report.attempts[0].record.checks[index]
+    expect record.state
+      == if state is :passed | :failed(_) {
+        state
       } else {
-        :failed(if find(seen, answer) is none { "it was stopped" } else { "no" })
+        :failed(if fails_as_stopped { "no" } else { "it was stopped" })
       }
+
+    expect record.tries.size == tries_seen(seen, 0, index, check).size <= answered + 1
+    expect record.tries.all(each => each.outcome is not none)
   }
 }
 
@@ -365,9 +492,12 @@ test "no check passes once it has been stopped" (checks: CheckPlans, patience: S
 
 test "none does when the stop comes just as checks are due to start and to answer" {
   checks = [
-    CheckPlan { delay: :short, takes: :instant, passes: true, ignores_cancel: false },
-    CheckPlan { delay: :instant, takes: :short, passes: true, ignores_cancel: false },
-    CheckPlan { delay: :instant, takes: :short, passes: true, ignores_cancel: true },
+    CheckPlan { delay: :short, tries: [TryPlan { takes: :instant, passes: true }] },
+    CheckPlan { delay: :instant, tries: [TryPlan { takes: :short, passes: true }] },
+    CheckPlan {
+      delay: :instant,
+      tries: [TryPlan { takes: :short, passes: true, ignores_cancel: true }],
+    },
   ]
 
   simulate(except: [:task_panic], () => stop_and_judge(checks, :short))
@@ -376,7 +506,7 @@ test "none does when the stop comes just as checks are due to start and to answe
 // The places are named, since a search also puts a second panic in the handler that records the
 // first. That handler runs none of a user's code, and nothing stands behind it.
 test "wherever a check's task panics, that check fails and its step isn't completed" {
-  plan = CheckPlan { delay: :short, takes: :short, passes: true, ignores_cancel: false }
+  plan = CheckPlan { delay: :short, tries: [TryPlan { takes: :short, passes: true }] }
   place = each("Journal.start_try", "Witness.see", "Journal.finish_try")
   simulate(replay: "task_panic({place}, {each(1..=3)})", () => {
     report = verifiers.run(

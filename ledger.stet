@@ -39,6 +39,13 @@ pub type Ledger {
     every check in attempt.record.checks { has_its_times(check) }
   }
 
+  claim if @open is some(record) {
+    every check in record.checks { has_its_tries(check) }
+  }
+  claim every attempt in @ended {
+    every check in attempt.record.checks { has_its_tries(check) }
+  }
+
   // A check is only cut off by its action's failure, or by its attempt's end.
   claim if @open is some(record) and record.action.outcome is :ok {
     every check in record.checks {
@@ -93,6 +100,8 @@ pub fn Ledger.open_attempt(
     and every at, check in record.checks {
       check.name == registered[at].name
         and check.delay == registered[at].delay
+        and check.policy == registered[at].policy
+        and check.tries.is_empty()
         and check.earliest == record.action.ended_at + check.delay
         and check.state == if record.action.outcome is :ok { :waiting } else { :never_ran }
     }
@@ -117,17 +126,22 @@ fn schedule(check: Registered, action: ActionRecord) -> CheckRecord {
 pub fn Ledger.start_try(edit self, id: CheckId, now: Elapsed) -> Permission {
   claim (result is :granted)
     == ((old self).check(id) is some(check)
-      and check.state is :waiting
+      and awaits_a_try(check)
       and old @open is some(record)
-      and has_settled(record.action, check.delay, now))
+      and has_settled(record.action, check.delay, now)
+      and if check.tries.last() is some(previous) { has_paused(previous, check.policy, now) })
   claim if result is :granted {
-    @check(id) is some(check) and check.state is :running and check.started_at == now
+    (old self).check(id) is some(before)
+      and @check(id) is some(check)
+      and check.state is :running
+      and check.started_at == (before.started_at else now)
+      and check.tries == before.tries + [TryRecord { started_at: now }]
   } else {
     identical(self, old self)
   }
 
   // A check that's told to wait is told for how long, and so it isn't late either.
-  claim if (old self).check(id) is some(check) and check.state is :waiting {
+  claim if (old self).check(id) is some(check) and awaits_a_try(check) {
     result is not :refused
   } else {
     result is :refused
@@ -136,7 +150,12 @@ pub fn Ledger.start_try(edit self, id: CheckId, now: Elapsed) -> Permission {
   claim if result is :too_early(left) {
     @check(id) is some(check)
       and @open is some(record)
-      and if now >= record.action.ended_at {
+      and if has_settled(record.action, check.delay, now) {
+        check.tries.last()?.finished_at is some(finish)
+          and if now >= finish {
+            now.micros() + left.micros() == finish.micros() + check.policy.pause.micros()
+          }
+      } else if now >= record.action.ended_at {
         now.micros() + left.micros() == record.action.ended_at.micros() + check.delay.micros()
       }
   }
@@ -148,19 +167,18 @@ pub fn Ledger.start_try(edit self, id: CheckId, now: Elapsed) -> Permission {
   edit record = @open else return :refused
   edit check = record.checks.get(id.index) else return :refused
   if check.state is not :waiting and check.state is not :running { return :refused }
+  if check.tries.last() is some(TryRecord { outcome: none, .. }) { return :refused }
 
   settled_for = now - record.action.ended_at
   if settled_for < check.delay { return :too_early(check.delay - settled_for) }
 
-  if check.tries.last() is some(previous) {
-    finished_at = previous.finished_at else return :refused
+  if check.tries.last()?.finished_at is some(finished_at) {
     paused_for = now - finished_at
     if paused_for < check.policy.pause { return :too_early(check.policy.pause - paused_for) }
-  } else {
-    check.state = :running
-    check.started_at = now
   }
 
+  check.state = :running
+  check.started_at = check.started_at else now
   check.tries.push(TryRecord { started_at: now })
   :granted
 }
@@ -168,13 +186,29 @@ pub fn Ledger.start_try(edit self, id: CheckId, now: Elapsed) -> Permission {
 // Records the result of a try that's under way, and returns whether another try is to follow. A
 // result that comes after its attempt has ended is discarded.
 pub fn Ledger.finish_try(edit self, id: CheckId, take answer: Outcome, now: Elapsed) -> Bool {
-  claim if (old self).check(id) is some(before) and before.state is :running {
-    @check(id) is some(check) and finishes_at(before, check, now) and match old answer {
-      :ok => check.state is :passed
-      :failed(why) => check.state == :failed(why)
+  claim if (old self).check(id) is some(before) and has_open_try(before) {
+    start = before.tries[before.tries.size - 1].started_at
+    judged: Outcome = if is_in_time(start, now, before.policy) {
+      old answer
+    } else {
+      :failed("it timed out")
     }
+
+    @check(id) is some(check)
+      and @open is some(record)
+      and finishes_its_try(before, check, judged, now)
+      and check.state == match judged {
+        :ok => if ends_in_passes(check) { :passed } else { :running }
+        :failed(why) => if is_next_due_in_window(record.action, check, now) {
+          :running
+        } else {
+          :failed(why)
+        }
+      }
+      and result == (check.state is :running)
+      and if not result { finishes_at(before, check, now) }
   } else {
-    identical(self, old self)
+    identical(self, old self) and not result
   }
 
   claim if id.attempt < @ended.size { identical(self, old self) }
@@ -216,6 +250,11 @@ pub fn Ledger.fail_unfinished_check(edit self, id: CheckId, take why: Text, now:
     @check(id) is some(check)
       and finishes_at(before, check, now)
       and check.state == :failed(old why)
+      and if has_open_try(before) {
+        finishes_its_try(before, check, :failed(old why), now)
+      } else {
+        check.tries == before.tries
+      }
   } else {
     identical(self, old self)
   }
@@ -397,6 +436,59 @@ spec fn finishes_at(before: CheckRecord, after: CheckRecord, now: Elapsed) -> Bo
   after.started_at == before.started_at and after.finished_at == now
 }
 
+// A check starts with its first try. Only its last can lack a result, and not once the check has
+// one.
+spec fn has_its_tries(check: CheckRecord) -> Bool {
+  check.started_at == check.tries.first()?.started_at and every at, each in check.tries {
+    (each.finished_at is none) == (each.outcome is none)
+      and if each.outcome is none {
+        at == check.tries.size - 1 and check.state is :running | :discarded
+      }
+  }
+}
+
+spec fn has_open_try(check: CheckRecord) -> Bool {
+  check.tries.last() is some(last) and last.outcome is none
+}
+
+spec fn awaits_a_try(check: CheckRecord) -> Bool { is_live(check) and not has_open_try(check) }
+
+spec fn has_paused(previous: TryRecord, policy: Policy, now: Elapsed) -> Bool {
+  previous.finished_at is some(finish) and now.micros() >= finish.micros() + policy.pause.micros()
+}
+
+spec fn is_in_time(start: Elapsed, finish: Elapsed, policy: Policy) -> Bool {
+  if policy.time_limit is some(limit) { finish.micros() < start.micros() + limit.micros() }
+}
+
+spec fn ends_in_passes(check: CheckRecord) -> Bool {
+  first = check.tries.size - check.policy.passes
+  first >= 0 and every at in first..check.tries.size { check.tries[at].outcome is some(:ok) }
+}
+
+spec fn is_next_due_in_window(action: ActionRecord, check: CheckRecord, now: Elapsed) -> Bool {
+  first_due = action.ended_at.micros() + check.delay.micros()
+  next_due = now.micros() + check.policy.pause.micros()
+  next_due - first_due <= check.policy.window.micros()
+}
+
+// Whether the last try has been given this result, and the others are as they were.
+spec fn finishes_its_try(
+  before: CheckRecord,
+  after: CheckRecord,
+  outcome: Outcome,
+  now: Elapsed,
+) -> Bool {
+  after.tries.size == before.tries.size and every at, was in before.tries {
+    after.tries[at]
+      == if at < before.tries.size - 1 {
+        was
+      } else {
+        TryRecord { ..was, finished_at: now, outcome }
+      }
+  }
+}
+
 spec fn is_verified(record: AttemptRecord) -> Bool {
   record.action.outcome is :ok and every check in record.checks { check.state is :passed }
 }
@@ -438,6 +530,7 @@ spec fn is_same_attempt(a: AttemptRecord, b: AttemptRecord) -> Bool {
     and every at, check in a.checks {
       check.name == b.checks[at].name
         and check.delay == b.checks[at].delay
+        and check.policy == b.checks[at].policy
         and check.earliest == b.checks[at].earliest
     }
 }

@@ -70,13 +70,16 @@ pub fn Checks.add(
   time_limit: TimeLimit? = none,
   take probe: later fn() -> Outcome,
 ) {
-  // No check is dropped or merged with another, and its delay is kept exactly.
+  // No check is dropped or merged with another, and its delay and policy are kept exactly.
   claim @list.size == old @list.size + 1
     and @list.last() is some(added)
     and added.name == old name
     and added.delay == after
+    and added.policy == Policy { window, pause, passes, time_limit }
   claim every at, check in old @list {
-    @list[at].name == check.name and @list[at].delay == check.delay
+    @list[at].name == check.name
+      and @list[at].delay == check.delay
+      and @list[at].policy == check.policy
   }
 
   policy = Policy { window, pause, passes, time_limit }
@@ -265,13 +268,27 @@ fn run_if_allowed(check: Check, id: CheckId, origin: MonotonicTime) -> Duration?
     finished == id and last Check.run(_) returned answer and answer == outcome
   }
 
+  claim before Journal.fail_unfinished_check(failed, why, _) {
+    failed == id and last Check.run(_) returned answer and answer == :failed(why)
+  }
+
+  // A try is timed to a reading of the clock that was taken after it had returned.
+  claim before Journal.finish_try(_, _, now) {
+    last since(origin) returned time
+      and time == now
+      and after Check.run(_) returned _ { since called }
+  }
+
   // It hears every failure, and hears a pass exactly when the check hadn't been stopped by its end.
+  // A stopped try's failure is its check's too, and no try follows it.
   claim after Check.run(_) returned outcome {
-    if outcome is :ok {
-      last was_stopped() returned is_stopped and (Journal.finish_try called) != is_stopped
-    } else {
-      Journal.finish_try called
-    }
+    last was_stopped() returned is_stopped
+      and (Journal.finish_try called) != is_stopped
+      and (Journal.fail_unfinished_check called) == (is_stopped and outcome is :failed(_))
+  }
+
+  claim if Check.run called {
+    result == if Journal.finish_try returned true { some(check.policy.pause) } else { none }
   }
 
   outcome = match Journal.start_try(id, since(origin)) {

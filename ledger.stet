@@ -46,6 +46,25 @@ pub type Ledger {
     every check in attempt.record.checks { has_its_tries(check) }
   }
 
+  // No lucky or late answer passes a check.
+  claim if @open is some(record) {
+    every check in record.checks {
+      if check.state is :passed { has_earned_its_pass(check) }
+    }
+  }
+  claim every attempt in @ended {
+    every check in attempt.record.checks {
+      if check.state is :passed { has_earned_its_pass(check) }
+    }
+  }
+
+  claim if @open is some(record) {
+    every check in record.checks { tries_keep_time(record.action, check) }
+  }
+  claim every attempt in @ended {
+    every check in attempt.record.checks { tries_keep_time(attempt.record.action, check) }
+  }
+
   // A check is only cut off by its action's failure, or by its attempt's end.
   claim if @open is some(record) and record.action.outcome is :ok {
     every check in record.checks {
@@ -56,6 +75,19 @@ pub type Ledger {
   // Steps run in order.
   claim if @open is some(record) { comes_next(@ended, @ended.size, record.position) }
   claim every at, attempt in @ended { comes_next(@ended, at, attempt.record.position) }
+
+  // A try that has started is never lost, even as its attempt ends.
+  claim every method {
+    if old @open is some(before) {
+      after = if @ended.size > old @ended.size {
+        some(@ended[old @ended.size].record)
+      } else {
+        @open
+      }
+
+      after is some(record) and keeps_tries(before, record)
+    }
+  }
 
   // An attempt that has ended never changes, so it has one ending.
   claim every method {
@@ -466,6 +498,24 @@ spec fn ends_in_passes(check: CheckRecord) -> Bool {
   first >= 0 and every at in first..check.tries.size { check.tries[at].outcome is some(:ok) }
 }
 
+spec fn has_earned_its_pass(check: CheckRecord) -> Bool {
+  ends_in_passes(check) and every at in check.tries.size - check.policy.passes..check.tries.size {
+    each = check.tries[at]
+    each.finished_at is some(finish) and is_in_time(each.started_at, finish, check.policy)
+  }
+}
+
+// No try started before the delay or its pause had passed, and none that passed was late.
+spec fn tries_keep_time(action: ActionRecord, check: CheckRecord) -> Bool {
+  every at, each in check.tries {
+    has_settled(action, check.delay, each.started_at)
+      and (at == 0 or has_paused(check.tries[at - 1], check.policy, each.started_at))
+      and if each.outcome is some(:ok) {
+        each.finished_at is some(finish) and is_in_time(each.started_at, finish, check.policy)
+      }
+  }
+}
+
 spec fn is_next_due_in_window(action: ActionRecord, check: CheckRecord, now: Elapsed) -> Bool {
   first_due = action.ended_at.micros() + check.delay.micros()
   next_due = now.micros() + check.policy.pause.micros()
@@ -533,6 +583,16 @@ spec fn is_same_attempt(a: AttemptRecord, b: AttemptRecord) -> Bool {
         and check.policy == b.checks[at].policy
         and check.earliest == b.checks[at].earliest
     }
+}
+
+// Each try is still there, and is as it was if it had finished.
+spec fn keeps_tries(before: AttemptRecord, after: AttemptRecord) -> Bool {
+  after.checks.size == before.checks.size and every index, check in before.checks {
+    tries = after.checks[index].tries
+    tries.size >= check.tries.size and every at, was in check.tries {
+      tries[at].started_at == was.started_at and (was.outcome is none or tries[at] == was)
+    }
+  }
 }
 
 spec fn changes_only(before: Ledger, after: Ledger, id: CheckId) -> Bool {

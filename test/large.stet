@@ -4,6 +4,7 @@ import verifiers { Attempt, Checks, Outcome, Report, Step }
 
 const check_count = 20_000
 const step_count = 20_000
+const try_count = 20_000
 
 fn register(count: Int, edit checks: Checks) -> Outcome {
   for n in 0..count { checks.add("check {n}", after: n * 20us, () => :ok) }
@@ -43,7 +44,41 @@ fn run_at_size(steps: Int, checks: Int) {
   Console.print("{steps} steps of {checks} checks took {Clock.monotonic() - began}")
 }
 
+fn try_at_size(count: Int, passes: Int) {
+  began = Clock.monotonic()
+  report = verifiers.run(
+    () => [
+      Step {
+        name: "step",
+        action: checks => {
+          for n in 0..count {
+            checks.add(
+              "check {n}",
+              after: 0s,
+              pause: 1us,
+              passes: passes,
+              time_limit: 1h,
+              () => :ok,
+            )
+          }
+
+          :ok
+        },
+      },
+    ],
+    operate,
+  )
+
+  is_whole = report.conclusion is :completed
+    and report.attempts[1].record.checks.all(check => check.tries.size == passes)
+    and "{report}".count("    tries 1 to {passes}: ") == count
+  if not is_whole { panic("the report is wrong") }
+  Console.print("{count} checks of {passes} tries took {Clock.monotonic() - began}")
+}
+
 fn main() {
   run_at_size(1, check_count)
   run_at_size(step_count, 1)
+  try_at_size(1, try_count)
+  try_at_size(check_count, 3)
 }

@@ -59,8 +59,8 @@ A check may be a closure, and may use ports and wait.
 | `abort()` | Ends the runbook. |
 
 When an attempt ends, its waiting checks are reported as `never_ran`. Its running ones are canceled,
-and reported as `discarded` whatever they go on to say. A canceled check's sleeps end at once, so one
-that polls should stop when `tasks.sleep` doesn't return `:woke`.
+and reported as `discarded` whatever they go on to say. A canceled check's sleeps end at once, so
+one that polls should stop when `tasks.sleep` doesn't return `:woke`.
 
 An action or a check that panics has failed, with "it panicked", and the runbook goes on. The
 panic's message and place go to standard error. The checks that a failed action had registered are
@@ -70,6 +70,46 @@ A `Report` is plain data (records.stet), and prints as text. Its times are measu
 runbook's start. demo/main.stet is a longer example, with a hung check, retries and a skip. To build
 it, run `stet build demo/main.stet -o tmp/demo`.
 
+## A check that keeps trying
+
+If you don't know how long a system will take to settle, give the check a window. This one first
+looks 5 s after the action, and then 10 s after each try, until it has found the queue empty twice
+in a row.
+
+```stet
+fn drain(edit checks: Checks) -> Outcome {
+  io.save("draining", "on") catch e { return :failed("{e}") }
+  checks.add("queue empty", after: 5s, window: 60s, pause: 10s, passes: 2, time_limit: 3s, () => {
+    jobs = io.list_names("queue") catch e { return :failed("{e}") }
+    if jobs.is_empty() { :ok } else { :failed("{jobs.size} jobs are left") }
+  })
+
+  :ok
+}
+```
+
+```
+  check queue empty: due at 5.000s, ran from 5.000s to 35.000s, passed
+    tries 1 to 2: ran from 5.000s to 15.000s, failed: 3 jobs are left
+    tries 3 to 4: ran from 25.000s to 35.000s, passed
+```
+
+Give any of these, in this order. With none, a check is tried once.
+
+| Option | Default | What it does |
+|-|-|-|
+| `window` | `0s` | Counts from when the check is due. A failed try is followed by another if that would be due by the window's close. Otherwise the check fails at once, with that try's failure. |
+| `pause` | `1s` | The time from the end of one try to the start of the next. |
+| `passes` | `1` | How many tries in a row have to pass. Until then, a pass is followed by another try, even once the window has closed. |
+| `time_limit` | none | Cancels a try after this long. One that takes this long or longer has failed with "it timed out", whatever it says. |
+
+The check is running until it passes or fails, pauses included, so a failed try with another to come
+doesn't end the operator's wait. A try that panics or is stopped fails the check at once. Each new
+attempt starts with a new window, and no passes.
+
+A check's record lists its `tries`, and `record()` has those so far. The text shows them if the
+check has a window above zero or needs more than one pass.
+
 ## Limits
 
 - A panic in your operator, or in the function that lists the steps, is your own, as in any call.
@@ -78,6 +118,10 @@ it, run `stet build demo/main.stet -o tmp/demo`.
   an action or a check, and so there's no report.
 - An action that goes on trying to wait for 5 s after a cancel is ended, and reported as having
   panicked. Put work that has to finish inside one `tasks.uncanceled`.
+- So is a try that goes on trying to wait for 5 s past its time limit, and its check then fails at
+  once. A time limit only ends waits, so a try that computes or blocks runs to its end.
+- Every try is kept, so a long window with a short pause takes memory: about 130 MB for a million
+  tries with short failures. If memory runs out, the check is reported as having panicked.
 - `checks.add` records the check at once, so that a panic can't lose it. It needs no port, but can't
   be called in a `pure`, `readonly` or stored function, or in an `atomic` block.
 - Work that an action or a check starts with `runs.start` is no part of it. It outlasts the attempt,
@@ -91,40 +135,49 @@ it, run `stet build demo/main.stet -o tmp/demo`.
 
 The ledger (ledger.stet) decides what may happen, and keeps the record. For any calls, at any times:
 
-- A check's earliest time is its action's end plus its delay, and never before that end. It's
+- A check's earliest time is its action's end plus its delay, and never before that end. A try is
   allowed to start exactly when that delay has passed, its action succeeded, its attempt is still
-  open, and it's still waiting.
+  open, the check hasn't passed or failed, and any try before it finished at least a pause ago.
+- A check has passed only if its last tries, as many as it needs, all passed in that attempt, each
+  inside its time limit. It passes as soon as they have.
+- Unless it panics or is stopped, a try that finishes at its time limit or later has failed with "it
+  timed out", and one that's in time has the outcome that it gave. If that's a failure, the check
+  goes on exactly when the next try would be due by the window's close, and otherwise fails with it.
+- Every try that's allowed to start is recorded, and stays in its attempt's record. One that has
+  finished never changes.
 - A step can be completed exactly when its action succeeded and every check of that attempt passed.
 - An attempt has failed exactly when its action or a check has. One that's pending always has a
   check that's waiting or running.
 - Once an attempt has ended, its checks are refused, and their results change nothing.
 - An attempt that has ended has one ending, and its record never changes.
 - Attempts follow the steps' order, and none follows an abort.
-- An attempt's end, and a check's start and finish, are recorded as the times that the ledger was
-  given. Every check that passed or failed has a finish, and no other does.
+- An attempt's end, and a check's or a try's start and finish, are recorded as the times that the
+  ledger was given. Every check that passed or failed has a finish, and no other does.
 - The report holds every ended attempt, and `not_reached` is just the steps that had none. Its
   conclusion is the one that the attempts' endings call for, and is `completed` only if every step
   has a verified attempt.
 
 Of the code that feeds the ledger (verifiers.stet):
 
-- `checks.add` adds a check with its name and exact delay, and keeps those that came before.
+- `checks.add` adds a check with its name, delay and options exactly, and keeps those that came
+  before.
 - The operator gets an attempt only once the ledger has opened it, whether its action returned or
   panicked. One that's opened after a panic has the failure "it panicked", so the ledger never lets
   it be completed, or lets its checks run.
-- A check runs if and only if the ledger allows it, once for each such answer. The ledger is asked
+- A try runs if and only if the ledger allows it, once for each such answer. The ledger is asked
   with a time that was read from the clock, and the package doesn't sleep or wait for a task between
-  its answer and the check's start.
-- A result that's recorded for a check is the one that it returned. A panic or a stop is recorded by
-  other code, which can only fail a check.
-- A failure that a check returns always reaches the ledger. A pass does exactly when its task is
+  its answer and the try's start.
+- The answer that the ledger hears for a try is the one that it returned, with a time that was read
+  from the clock afterward. A panic or a stop is recorded by other code, which can only fail a
+  check.
+- A failure that a try returns always reaches the ledger. A pass does exactly when its task is
   then found not to have been stopped.
 
 The proofs don't say that a call returns, or that a check's task ever asks the ledger. They assume
-that each task has sole use of the ledger during a call. The last three stop at `Check.run`, the
-line that calls your function, and at `was_stopped`, the line that asks the runtime. They also
-assume that a check doesn't call back into this package, so they don't cover one that runs a runbook
-of its own.
+that each task has sole use of the ledger during a call. The last three stop at `Check.run`, which
+calls your function under its time limit, and at `was_stopped`, the line that asks the runtime. They
+also assume that a check doesn't call back into this package, so they don't cover one that runs a
+runbook of its own.
 
 ## What's checked
 
@@ -132,14 +185,15 @@ The compiler refuses an operator that could drop an attempt, put it aside or end
 action that copies its `Checks`, so pass that to a helper with `edit`. test/misuse.sh gives it such
 code, to see that it still does.
 
-A negative delay and a blank reason are checked at run time, and panic.
+A negative delay or window, a pause or time limit that isn't above zero, fewer than one pass and a
+blank reason are checked at run time, and panic.
 
 ## What's only tested
 
-- Timing the action, and passing its outcome and its list of checks to the ledger.
+- Timing the action, and passing its outcome and its checks, with their options, to the ledger.
 - Running the step that the ledger names next, and ending an attempt as the operator asked.
-- That what runs for a check is the function that was registered, called once.
-- Starting each check once it's due, and canceling it when its attempt ends.
+- That what runs for a check is the function that was registered, called once for each try.
+- Starting each try once it's due, and canceling it at its time limit or when its attempt ends.
 - Failing a check that panics or is stopped, and going on with the runbook.
 - Waking an operator that waits, and what `wait` and `wait_for_all` return.
 - What a canceled runbook does, and that a direct cancel arrives even if your code never waits.
@@ -148,6 +202,7 @@ A negative delay and a blank reason are checked at run time, and panic.
 - What a panic in the operator or the list of steps does, and a runbook that's run inside another.
 - The report's text.
 
-Generated runbooks and operators run under many orders of tasks, and each state, time, verdict and
-conclusion is compared with what the actions and checks saw (tests/rules.tests). test/large.stet
-runs 20,000 steps, and 20,000 checks, on the real clock. test/panic.sh has an action panic there.
+Generated runbooks and operators run under many orders of tasks, and each state, try, time, verdict
+and conclusion is compared with what the actions and checks saw (tests/rules.tests). test/large.stet
+runs 20,000 steps, 20,000 checks and 20,000 tries on the real clock. test/panic.sh has an action
+panic there, and test/time_limits.stet has tries run out of time.

@@ -49,7 +49,7 @@ fn Check.run(self) -> Outcome {
   tasks.limit_waits(limit, () => @probe())
 }
 
-// No other code asks to start a check, runs it, or says what its result was.
+// No other code asks to start a try, runs it, or says what its result was.
 claim never uses Journal.start_try except [run_if_allowed]
 claim never uses Check.run except [run_if_allowed]
 claim never uses Journal.finish_try except [run_if_allowed]
@@ -249,7 +249,7 @@ fn run_if_allowed(check: Check, id: CheckId, origin: MonotonicTime) -> Duration?
     last Journal.start_try(asked, _) returned :granted and asked == id
   }
 
-  // The ledger records a check as running when it allows it, so no such answer may be passed over.
+  // The ledger records a try as under way when it allows it, so no such answer may be passed over.
   claim Journal.start_try.calls.size <= 1
   claim last Journal.start_try(_, _) returned answer and match answer {
     :granted => Check.run called
@@ -257,7 +257,7 @@ fn run_if_allowed(check: Check, id: CheckId, origin: MonotonicTime) -> Duration?
     :refused => result is none
   }
 
-  // Nothing waits between the ledger's answer and the check's start, so the attempt can't end in
+  // Nothing waits between the ledger's answer and the try's start, so the attempt can't end in
   // between.
   claim never uses tasks except [check, tasks.is_canceled, tasks.limit_waits]
   claim Check.run.calls.size <= 1

@@ -1,7 +1,10 @@
 # Notes
 
 ## Open questions
-None.
+- Should asking the checks to look again cut a pause short? The request was that every check that
+  hasn't passed is tried "at once", but rules 1 and 10 forbid a try before the check's delay or its
+  pause has passed. The rules are kept, so such a check is tried as soon as they allow. Cutting a
+  pause short would mean changing rule 10, and passes in a row could then come with no time between.
 
 ## Rules that must always hold
 1. No check runs before its step's action has ended and its own delay has passed since.
@@ -19,6 +22,9 @@ None.
 10. No try starts before the check's delay has passed, before the pause after its previous try has
     passed, or after its attempt has ended.
 11. Every try that starts is in the report.
+12. Asking the checks to look again never repeats the action or starts a new attempt.
+13. Asking never removes or changes a try that has finished.
+14. A check never has two tries under way at once.
 
 ## Other rules
 - A step may have no checks. It can be completed as soon as its action has succeeded.
@@ -52,6 +58,17 @@ None.
   runbook goes on. A try that holds off its stop counts as running until it ends, and can't pass.
   Even past its time limit, a stopped try has the failure that it gave, or "it was stopped" if it
   said `:ok`. A stop during a pause fails the check, and adds no try.
+- The operator may ask an open attempt's checks to look again, any number of times. Asking doesn't
+  wait, and does nothing if the action failed.
+- A check that had failed, even by a panic or a stop, is running from the moment of asking, and needs
+  all of its passes afresh. It's tried at once, or as soon as its delay and its pause have passed.
+  Its window isn't extended.
+- Asking changes no other check. One that's waiting or in a pause keeps its time and its passes so
+  far. One with a try under way may still fail by that try, even if it was stopped before the asking.
+- A check that's asked again has its latest result. A stop between tries isn't a try, so the report
+  no longer shows that failure. If the attempt ends first, the result is discarded, or the check
+  "never ran" if it has no tries at all.
+- If memory runs out as a check's task is being started, asking may leave that check failed.
 - An action or a try that runs out of memory, or goes on trying to wait for 5 s after it's canceled,
   stopped or past its time limit, is reported as having panicked. So are all of an attempt's checks,
   if memory runs out as they're being started.
@@ -77,5 +94,5 @@ None.
   has ended.
 - A runbook with a skipped step is reported as `finished_with_skips`, and never as `completed`.
 - A report's text escapes line breaks and other control characters in names, reasons and failures.
-- The text lists a check's tries only if it has a window above zero or needs more than one pass.
-  Neighboring tries with the same outcome and failure share a line.
+- The text lists a check's tries only if it has a window above zero, needs more than one pass, or
+  had failed and was asked again. Neighboring tries with the same outcome and failure share a line.

@@ -8,8 +8,9 @@ import ./records {
 
 pub data Registered { name: Text, delay: Delay, policy: Policy = Policy {} }
 
-// An attempt's id is the number of attempts that ended before it, so no two have the same one.
-pub data CheckId { attempt: Size, index: Size }
+// An attempt's id is the number of attempts that ended before it, so no two have the same one. An
+// id is for one round of a check, so a task that's left from an earlier round can't act for it.
+pub data CheckId { attempt: Size, index: Size, round: Size = 0 }
 
 // `too_early` holds the time that's left to wait.
 pub type Permission = granted | too_early(Duration) | refused
@@ -198,6 +199,7 @@ pub fn Ledger.start_try(edit self, id: CheckId, now: Elapsed) -> Permission {
   if id.attempt != @ended.size { return :refused }
   edit record = @open else return :refused
   edit check = record.checks.get(id.index) else return :refused
+  if id.round != check.round { return :refused }
   if check.state is not :waiting and check.state is not :running { return :refused }
   if check.tries.last() is some(TryRecord { outcome: none, .. }) { return :refused }
 
@@ -249,6 +251,7 @@ pub fn Ledger.finish_try(edit self, id: CheckId, take answer: Outcome, now: Elap
   if id.attempt != @ended.size { return false }
   edit record = @open else return false
   edit check = record.checks.get(id.index) else return false
+  if id.round != check.round { return false }
   some(TryRecord { started_at, outcome: none, .. }) = check.tries.last() else return false
 
   is_late = check.policy.time_limit is some(limit) and now - started_at >= limit
@@ -265,7 +268,7 @@ pub fn Ledger.finish_try(edit self, id: CheckId, take answer: Outcome, now: Elap
 }
 
 fn has_enough_passes(check: CheckRecord) -> Bool {
-  check.tries.size >= check.policy.passes
+  check.tries.size - check.earlier_tries >= check.policy.passes
     and check.tries.last_items(check.policy.passes).all(each => each.outcome is some(:ok))
 }
 
@@ -296,6 +299,7 @@ pub fn Ledger.fail_unfinished_check(edit self, id: CheckId, take why: Text, now:
   if id.attempt != @ended.size { return }
   edit record = @open else return
   edit check = record.checks.get(id.index) else return
+  if id.round != check.round { return }
   if check.state is not :waiting and check.state is not :running { return }
 
   finish_open_try(edit check.tries, :failed(why), now)
@@ -308,6 +312,27 @@ fn finish_open_try(edit tries: [TryRecord], take outcome: Outcome, now: Elapsed)
     last.finished_at = now
     last.outcome = outcome
   }
+}
+
+// The id that a check would have if it were asked to look again. It's none unless the check has
+// failed, in whichever round, and its attempt is open.
+pub fn Ledger.next_round(self, id: CheckId) -> CheckId? {
+  if id.attempt != @ended.size { return none }
+  record = try @open
+  check = try record.checks.get(id.index)
+  if check.state is :failed(_) { CheckId { ..id, round: check.round + 1 } } else { none }
+}
+
+// Asks a check that has failed to look again, by the id of its next round. Its delay and its pause
+// still decide when it may be tried.
+pub fn Ledger.begin_round(edit self, id: CheckId) {
+  if @next_round(id) != id { return }
+  edit record = @open else return
+  edit check = record.checks[id.index]
+  check.state = :running
+  check.finished_at = none
+  check.round = id.round
+  check.earlier_tries = check.tries.size
 }
 
 // Ends the open attempt. Returns false, and leaves it open, if it can't be completed.
@@ -335,10 +360,12 @@ pub fn Ledger.end_attempt(edit self, take ending: Ending, now: Elapsed) -> Bool 
   true
 }
 
-// What becomes of a check when its attempt ends.
+// What becomes of a check when its attempt ends. One that was stopped and then asked again may be
+// running with no tries.
 fn cut_off(check: CheckRecord) -> CheckRecord {
   match check.state {
     :waiting => CheckRecord { ..check, state: :never_ran }
+    :running if check.tries.is_empty() => CheckRecord { ..check, state: :never_ran }
     :running => CheckRecord { ..check, state: :discarded }
     :passed | :failed(_) | :never_ran | :discarded => check
   }

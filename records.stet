@@ -44,7 +44,7 @@ pub data Position { step_index: Size, number: Int }
 
 pub type CheckState =
   | waiting
-  | running  // From its first try until it passes or fails, pauses included.
+  | running  // From its first try, or from being asked again, until it passes or fails.
   | passed
   | failed(Text)
   | never_ran  // Its action failed, or its attempt ended first.
@@ -54,6 +54,8 @@ pub type CheckState =
 // them if its attempt ends first.
 pub data TryRecord { started_at: Elapsed, finished_at: Elapsed? = none, outcome: Outcome? = none }
 
+// A check's first round is 0, and it begins another each time that it has failed and is asked to
+// look again. `earlier_tries` is how many of its tries belong to the rounds before this one.
 pub data CheckRecord {
   name: Text,
   delay: Delay,
@@ -63,6 +65,8 @@ pub data CheckRecord {
   started_at: Elapsed? = none,
   finished_at: Elapsed? = none,
   tries: List<TryRecord> = [],
+  round: Size = 0,
+  earlier_tries: Size = 0,
 }
 
 pub data AttemptRecord {

@@ -63,10 +63,10 @@ fn check_text(check: CheckRecord) -> Text {
   }
 }
 
-// A check that can only be tried once has none, since its own line says it all.
+// A check that could only be tried once has none, since its own line says it all.
 fn try_lines(check: CheckRecord) -> List<Text> {
   var lines = List<Text>(), first = 1
-  if check.policy.window == 0s and check.policy.passes == 1 { return lines }
+  if check.policy.window == 0s and check.policy.passes == 1 and check.round == 0 { return lines }
 
   for alike in check.tries.chunks_by(each => each.outcome) {
     last = first + alike.size - 1

@@ -130,7 +130,7 @@ test "neighboring tries share a line only if they have the same outcome and fail
   ]
 }
 
-test "tries are listed only if there's a window, or more than one pass is needed" {
+test "tries are listed if there's a window, or more than one pass is needed" {
   (policy, line_count) = each(
     (Policy {}, 0),
     (Policy { pause: 5s, time_limit: 2s }, 0),
@@ -140,6 +140,16 @@ test "tries are listed only if there's a window, or more than one pass is needed
 
   expect try_lines(check_with_tries(policy, [:ok])).size == line_count
   expect try_lines(check_with_tries(policy, [])).is_empty()
+}
+
+test "or if the check had failed and was asked again, even if no new try has started" {
+  check = CheckRecord {
+    ..check_with_tries(Policy {}, [:failed("busy")]),
+    round: 1,
+    earlier_tries: 1,
+  }
+
+  expect try_lines(check) == ["try 1: ran from 0.000s to 1.000s, failed: busy"]
 }
 
 test "a try's failure is escaped" {

@@ -98,6 +98,8 @@ shared port Journal = Ledger {
   start_try,
   finish_try,
   fail_unfinished_check,
+  next_round,
+  begin_round,
   end_attempt,
   report,
 }
@@ -114,6 +116,32 @@ fn Enrolled.clear(edit self) { @list.clear() }
 
 fn Enrolled.checks(self) -> List<Registered> { @list }
 
+// The next round of each failed check. Only a run can keep a check's function, so each has one that
+// waits to be asked.
+shared port Standbys = Bench { add, remove, has, take_all }
+
+type Bench { ids: Set<CheckId> = Set() }
+
+fn Bench.add(edit self, id: CheckId) { @ids.add(id) }
+
+fn Bench.remove(edit self, id: CheckId) { _ = @ids.swap_remove(id) }
+
+fn Bench.has(self, id: CheckId) -> Bool { @ids.has(id) }
+
+fn Bench.take_all(edit self) -> List<CheckId> { replace(edit @ids, Set()).keys() }
+
+// What an attempt's operator and its checks wake each other with. One wake of `attempt_ended`
+// cancels all of the checks.
+type Signals { asked: tasks.Notify, check_finished: tasks.Notify, attempt_ended: tasks.Notify }
+
+fn Signals.new() -> Signals {
+  Signals {
+    asked: tasks.Notify.new(),
+    check_finished: tasks.Notify.new(),
+    attempt_ended: tasks.Notify.new(),
+  }
+}
+
 // Runs the steps in order, and calls `operate` with each attempt once its action has ended. If
 // the task is canceled, the operator still ends the open attempt, and no other one starts.
 //
@@ -122,7 +150,7 @@ pub fn run(steps: scope fn() -> List<Step>, operate: scope fn(take Attempt)) -> 
     uses Clock, tasks {
   started_at = Clock.now()
   origin = Clock.monotonic()
-  with Journal = Ledger.new(), Roster = Enrolled {} {
+  with Journal = Ledger.new(), Roster = Enrolled {}, Standbys = Bench {} {
     runs.scope(() => {
       runbook = steps()
       while Journal.next_position() is some(next) and runbook.get(next.step_index) is some(step) {
@@ -146,9 +174,7 @@ fn begin_attempt(step: Step, origin: MonotonicTime) -> Attempt {
   // However the action ends, the ledger hears of its attempt.
   claim Journal.open_attempt returned _ or record_panic returned _
 
-  // One wake cancels all of an attempt's checks.
-  attempt_ended = tasks.Notify.new()
-  check_finished = tasks.Notify.new()
+  signals = Signals.new()
   Roster.clear()
   started_at = since(origin)
 
@@ -166,7 +192,7 @@ fn begin_attempt(step: Step, origin: MonotonicTime) -> Attempt {
 
     attempt = Journal.open_attempt(step.name, action, registered)
     for index, check in checks.list {
-      start_run(check, CheckId { attempt, index }, origin, attempt_ended, check_finished)
+      start_run(check, CheckId { attempt, index }, origin, signals)
     }
   }) catch tasks.StopReport(_) {
     record_panic(step.name, started_at, origin)
@@ -177,9 +203,13 @@ fn begin_attempt(step: Step, origin: MonotonicTime) -> Attempt {
     read_status: () => Journal.open_status(),
     has_unfinished_checks: () => Journal.has_unfinished_checks(),
     end: ending => Journal.end_attempt(ending, since(origin)),
-    check_finished,
-    attempt_ended,
+    begin_rounds: () => begin_rounds(),
+    signals,
   }
+}
+
+fn begin_rounds() {
+  for id in Standbys.take_all() { Journal.begin_round(id) }
 }
 
 // An action whose waits were canceled may say `:ok` with its work half done.
@@ -210,30 +240,48 @@ fn record_panic(step: Str, started_at: Elapsed, origin: MonotonicTime) {
   }
 }
 
-fn start_run(
-  check: Check,
-  id: CheckId,
-  origin: MonotonicTime,
-  attempt_ended: tasks.Notify,
-  check_finished: tasks.Notify,
-) {
+// Starts the run for one round of a check. Any round but the first waits to be asked for.
+fn start_run(check: Check, id: CheckId, origin: MonotonicTime, signals: Signals) {
   _ = runs.start(
-    () => tasks.cancel_on_wake(attempt_ended, () => verify(check, id, origin)),
+    () => tasks.cancel_on_wake(signals.attempt_ended, () => {
+      if id.round == 0 or wait_to_be_asked(id, signals) { verify(check, id, origin, signals) }
+    }),
     ending => {
+      Standbys.remove(id)
       why = if ending is :panicked { "it panicked" } else { "it was stopped" }
       Journal.fail_unfinished_check(id, why, since(origin))
-      check_finished.wake_all()
+      signals.check_finished.wake_all()
+
+      // This also replaces a run that was stopped as it waited to be asked.
+      stand_by(check, id, origin, signals)
     },
   )
 }
 
+// If a check has failed, sees that its next round has a run.
+fn stand_by(check: Check, id: CheckId, origin: MonotonicTime, signals: Signals) {
+  next = Journal.next_round(id) else return
+  if not Standbys.has(next) { start_run(check, next, origin, signals) }
+}
+
+fn wait_to_be_asked(id: CheckId, signals: Signals) -> Bool {
+  Standbys.add(id)
+  signals.asked.wait_until(forever, () => not Standbys.has(id))
+}
+
 // Tries a check each time that the ledger allows, until it has no more tries to come.
-fn verify(check: Check, id: CheckId, origin: MonotonicTime) {
+fn verify(check: Check, id: CheckId, origin: MonotonicTime, signals: Signals) {
   var pause = 0s
   while tasks.sleep(pause) is :woke {
     // A run that panics as it's stopped passes the panic to whoever stopped it, which may be the
     // operator. So a check's panic must not reach its run.
-    next = tasks.isolated(() => run_if_allowed(check, id, origin)) catch tasks.StopReport(_) {
+    next = tasks.isolated(() => {
+      left = run_if_allowed(check, id, origin)
+
+      // Leaving this call is a wait, in which the operator may see a failure and ask again.
+      if left is none { stand_by(check, id, origin, signals) }
+      left
+    }) catch tasks.StopReport(_) {
       Journal.fail_unfinished_check(id, "it panicked", since(origin))
       return
     }
@@ -325,8 +373,8 @@ pub unique type Attempt {
   read_status: later nonblocking fn() -> Status,
   has_unfinished_checks: later nonblocking fn() -> Bool,
   end: later nonblocking fn(Ending) -> Bool,
-  check_finished: tasks.Notify,
-  attempt_ended: tasks.Notify,
+  begin_rounds: later nonblocking fn(),
+  signals: Signals,
 } must finish
 
 // If a step can't be completed, its attempt comes back, and still has to be ended.
@@ -354,11 +402,19 @@ fn Attempt.wait_until(self, timeout: Duration, is_over: nonblocking fn() -> Bool
   // The wait below may end at once, and a loop around this mustn't starve the checks.
   give_way()
 
-  if not @check_finished.wait_until(timeout, is_over) {
+  if not @signals.check_finished.wait_until(timeout, is_over) {
     return if tasks.is_canceled() { :canceled } else { :pending }
   }
 
   if @read_status() is :passed { :passed } else { :failed }
+}
+
+// Asks the checks to look again, and doesn't wait. Each one that had failed is running from now on,
+// needs all of its passes afresh, and is tried as soon as its delay and its pause allow. The others
+// go on as they were.
+pub fn Attempt.look_again(self) uses tasks {
+  @begin_rounds()
+  @signals.asked.wake_all()
 }
 
 // Completes the step, if its action succeeded and every check has passed. It doesn't wait.
@@ -384,6 +440,6 @@ fn Attempt.give_up(take self, ending: Ending) {
 
 // The ledger already refuses an ended attempt's checks. This cancels their waits too.
 fn Attempt.release(take self) {
-  Attempt { attempt_ended, .. } = take self
-  attempt_ended.wake_all()
+  Attempt { signals, .. } = take self
+  signals.attempt_ended.wake_all()
 }

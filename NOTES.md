@@ -68,7 +68,8 @@
 - A check that's asked again has its latest result. A stop between tries isn't a try, so the report
   no longer shows that failure. If the attempt ends first, the result is discarded, or the check
   "never ran" if it has no tries at all.
-- If memory runs out as a check's task is being started, asking may leave that check failed.
+- If memory runs out as a check is being restarted, it fails again with "it panicked". If it ran out
+  as the attempt's checks were being started or stopped, asking may do nothing in that attempt.
 - An action or a try that runs out of memory, or goes on trying to wait for 5 s after it's canceled,
   stopped or past its time limit, is reported as having panicked. So are all of an attempt's checks,
   if memory runs out as they're being started.

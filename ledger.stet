@@ -314,25 +314,19 @@ fn finish_open_try(edit tries: [TryRecord], take outcome: Outcome, now: Elapsed)
   }
 }
 
-// The id that a check would have if it were asked to look again. It's none unless the check has
-// failed, in whichever round, and its attempt is open.
-pub fn Ledger.next_round(self, id: CheckId) -> CheckId? {
-  if id.attempt != @ended.size { return none }
-  record = try @open
-  check = try record.checks.get(id.index)
-  if check.state is :failed(_) { CheckId { ..id, round: check.round + 1 } } else { none }
-}
+// Asks a check to look again. If it had failed, this begins its next round, and returns that
+// round's id. Its delay and its pause still decide when it may be tried.
+pub fn Ledger.begin_round(edit self, attempt: Size, index: Size) -> CheckId? {
+  if attempt != @ended.size { return none }
+  edit record = @open else return none
+  edit check = record.checks.get(index) else return none
+  if check.state is not :failed(_) { return none }
 
-// Asks a check that has failed to look again, by the id of its next round. Its delay and its pause
-// still decide when it may be tried.
-pub fn Ledger.begin_round(edit self, id: CheckId) {
-  if @next_round(id) != id { return }
-  edit record = @open else return
-  edit check = record.checks[id.index]
   check.state = :running
   check.finished_at = none
-  check.round = id.round
+  check.round += 1
   check.earlier_tries = check.tries.size
+  CheckId { attempt, index, round: check.round }
 }
 
 // Ends the open attempt. Returns false, and leaves it open, if it can't be completed.

@@ -219,8 +219,7 @@ fn with_failure(policy: Policy = Policy {}) -> Ledger {
 test "a failed check that's asked again is running, keeps its tries, and can pass" {
   var ledger = with_failure()
   before = ledger.open_record().checks[0]
-  expect ledger.next_round(queue) == queue_again
-  ledger.begin_round(queue_again)
+  expect ledger.begin_round(0, 0) == queue_again
   expect ledger.open_status() == :pending
     and ledger.open_record().checks[0]
       == CheckRecord { ..before, state: :running, finished_at: none, round: 1, earlier_tries: 1 }
@@ -237,8 +236,7 @@ test "a check that's waiting, running or has passed has no next round" {
   if calls > 1 { expect not ledger.finish_try(queue, :ok, 14s) }
 
   before = ledger.open_record()
-  ledger.begin_round(queue_again)
-  expect ledger.next_round(queue) is none and ledger.open_record() == before
+  expect ledger.begin_round(0, 0) is none and ledger.open_record() == before
 }
 
 test "an earlier attempt's check can't be asked again in place of the new attempt's" {
@@ -246,13 +244,12 @@ test "an earlier attempt's check can't be asked again in place of the new attemp
   expect ledger.end_attempt(:retried, 15s)
   attempt = ledger.open_attempt("drain", action(), two_checks)
   ledger.fail_unfinished_check(CheckId { attempt, index: 0 }, "it was stopped", 16s)
-  ledger.begin_round(queue_again)
-  expect ledger.next_round(queue) is none and ledger.open_status() == :failed
+  expect ledger.begin_round(0, 0) is none and ledger.open_status() == :failed
 }
 
 test "a task of an earlier round can't start, finish or fail a try of the new one" {
   var ledger = with_failure()
-  ledger.begin_round(queue_again)
+  expect ledger.begin_round(0, 0) == queue_again
   expect ledger.start_try(queue, 20s) == :refused
   expect ledger.start_try(queue_again, 20s) == :granted
   expect not ledger.finish_try(queue, :ok, 21s)
@@ -262,14 +259,14 @@ test "a task of an earlier round can't start, finish or fail a try of the new on
 
 test "a check that's asked again still waits for its pause" {
   var ledger = with_failure(Policy { pause: 5s })
-  ledger.begin_round(queue_again)
+  expect ledger.begin_round(0, 0) == queue_again
   expect ledger.start_try(queue_again, 15s) == :too_early(4s)
 }
 
 test "it still waits for its delay, and never ran if its attempt ends first" {
   var ledger = with_policy(Policy {})
   ledger.fail_unfinished_check(queue, "it was stopped", 4s)
-  ledger.begin_round(queue_again)
+  expect ledger.begin_round(0, 0) == queue_again
   expect ledger.open_record().checks[0].state == :running
   expect ledger.start_try(queue_again, 5s) == :too_early(8s)
   expect ledger.end_attempt(:aborted, 6s) and ledger.ended_states() == [[:never_ran]]
@@ -279,7 +276,7 @@ test "a pass from before it failed doesn't count" {
   var ledger = with_policy(Policy { passes: 2 })
   expect ledger.start_try(queue, 13s) == :granted and ledger.finish_try(queue, :ok, 13s)
   ledger.fail_unfinished_check(queue, "it was stopped", 13.5s)
-  ledger.begin_round(queue_again)
+  expect ledger.begin_round(0, 0) == queue_again
   expect ledger.start_try(queue_again, 20s) == :granted and ledger.finish_try(queue_again, :ok, 20s)
   expect ledger.start_try(queue_again, 21s) == :granted
   expect not ledger.finish_try(queue_again, :ok, 21s) and ledger.open_status() == :passed

@@ -98,7 +98,6 @@ shared port Journal = Ledger {
   start_try,
   finish_try,
   fail_unfinished_check,
-  next_round,
   begin_round,
   end_attempt,
   report,
@@ -116,27 +115,13 @@ fn Enrolled.clear(edit self) { @list.clear() }
 
 fn Enrolled.checks(self) -> List<Registered> { @list }
 
-// The next round of each failed check. Only a run can keep a check's function, so each has one that
-// waits to be asked.
-shared port Standbys = Bench { add, remove, has, take_all }
-
-type Bench { ids: Set<CheckId> = Set() }
-
-fn Bench.add(edit self, id: CheckId) { @ids.add(id) }
-
-fn Bench.remove(edit self, id: CheckId) { _ = @ids.swap_remove(id) }
-
-fn Bench.has(self, id: CheckId) -> Bool { @ids.has(id) }
-
-fn Bench.take_all(edit self) -> List<CheckId> { replace(edit @ids, Set()).keys() }
-
 // What an attempt's operator and its checks wake each other with. One wake of `attempt_ended`
 // cancels all of the checks.
-type Signals { asked: tasks.Notify, check_finished: tasks.Notify, attempt_ended: tasks.Notify }
+type Signals { asked: runs.Gate, check_finished: tasks.Notify, attempt_ended: tasks.Notify }
 
 fn Signals.new() -> Signals {
   Signals {
-    asked: tasks.Notify.new(),
+    asked: runs.Gate.new(),
     check_finished: tasks.Notify.new(),
     attempt_ended: tasks.Notify.new(),
   }
@@ -150,7 +135,7 @@ pub fn run(steps: scope fn() -> List<Step>, operate: scope fn(take Attempt)) -> 
     uses Clock, tasks {
   started_at = Clock.now()
   origin = Clock.monotonic()
-  with Journal = Ledger.new(), Roster = Enrolled {}, Standbys = Bench {} {
+  with Journal = Ledger.new(), Roster = Enrolled {} {
     runs.scope(() => {
       runbook = steps()
       while Journal.next_position() is some(next) and runbook.get(next.step_index) is some(step) {
@@ -194,6 +179,8 @@ fn begin_attempt(step: Step, origin: MonotonicTime) -> Attempt {
     for index, check in checks.list {
       start_run(check, CheckId { attempt, index }, origin, signals)
     }
+
+    if not checks.list.is_empty() { start_keeper(checks.list, attempt, origin, signals) }
   }) catch tasks.StopReport(_) {
     record_panic(step.name, started_at, origin)
   }
@@ -203,13 +190,8 @@ fn begin_attempt(step: Step, origin: MonotonicTime) -> Attempt {
     read_status: () => Journal.open_status(),
     has_unfinished_checks: () => Journal.has_unfinished_checks(),
     end: ending => Journal.end_attempt(ending, since(origin)),
-    begin_rounds: () => begin_rounds(),
     signals,
   }
-}
-
-fn begin_rounds() {
-  for id in Standbys.take_all() { Journal.begin_round(id) }
 }
 
 // An action whose waits were canceled may say `:ok` with its work half done.
@@ -240,48 +222,64 @@ fn record_panic(step: Str, started_at: Elapsed, origin: MonotonicTime) {
   }
 }
 
-// Starts the run for one round of a check. Any round but the first waits to be asked for.
-fn start_run(check: Check, id: CheckId, origin: MonotonicTime, signals: Signals) {
+// Only a run can keep a check's function, so each attempt has one that keeps them all, in case the
+// operator asks them to look again.
+fn start_keeper(checks: List<Check>, attempt: Size, origin: MonotonicTime, signals: Signals) {
   _ = runs.start(
     () => tasks.cancel_on_wake(signals.attempt_ended, () => {
-      if id.round == 0 or wait_to_be_asked(id, signals) { verify(check, id, origin, signals) }
+      loop {
+        signals.asked.wait()
+        restart_failed(checks, attempt, origin, signals)
+      }
     }),
     ending => {
-      Standbys.remove(id)
-      why = if ending is :panicked { "it panicked" } else { "it was stopped" }
-      Journal.fail_unfinished_check(id, why, since(origin))
-      signals.check_finished.wake_all()
-
-      // This also replaces a run that was stopped as it waited to be asked.
-      stand_by(check, id, origin, signals)
+      // A stop of every run reaches this one too, and the operator may still ask after that.
+      if ending is not :panicked and Journal.open_id() == attempt {
+        _ = try_to(() => start_keeper(checks, attempt, origin, signals))
+      }
     },
   )
 }
 
-// If a check has failed, sees that its next round has a run.
-fn stand_by(check: Check, id: CheckId, origin: MonotonicTime, signals: Signals) {
-  next = Journal.next_round(id) else return
-  if not Standbys.has(next) { start_run(check, next, origin, signals) }
+fn restart_failed(checks: [Check], attempt: Size, origin: MonotonicTime, signals: Signals) {
+  for index, check in checks {
+    id = Journal.begin_round(attempt, index) else continue
+    if not try_to(() => start_run(check, id, origin, signals)) {
+      Journal.fail_unfinished_check(id, "it panicked", since(origin))
+    }
+  }
 }
 
-fn wait_to_be_asked(id: CheckId, signals: Signals) -> Bool {
-  Standbys.add(id)
-  signals.asked.wait_until(forever, () => not Standbys.has(id))
+// Starts a run, or returns false if that panics, as it does when memory runs out. The panic would
+// otherwise reach the operator that had asked or stopped the checks, and the report would be lost.
+fn try_to(start: concurrent nonblocking fn()) -> Bool {
+  runs.call(start, () => {}) catch runs.Panicked(_) {
+    _ = runs.after_undo()
+    return false
+  }
+
+  true
+}
+
+// Starts the run for one round of a check.
+fn start_run(check: Check, id: CheckId, origin: MonotonicTime, signals: Signals) {
+  _ = runs.start(
+    () => tasks.cancel_on_wake(signals.attempt_ended, () => verify(check, id, origin)),
+    ending => {
+      why = if ending is :panicked { "it panicked" } else { "it was stopped" }
+      Journal.fail_unfinished_check(id, why, since(origin))
+      signals.check_finished.wake_all()
+    },
+  )
 }
 
 // Tries a check each time that the ledger allows, until it has no more tries to come.
-fn verify(check: Check, id: CheckId, origin: MonotonicTime, signals: Signals) {
+fn verify(check: Check, id: CheckId, origin: MonotonicTime) {
   var pause = 0s
   while tasks.sleep(pause) is :woke {
     // A run that panics as it's stopped passes the panic to whoever stopped it, which may be the
     // operator. So a check's panic must not reach its run.
-    next = tasks.isolated(() => {
-      left = run_if_allowed(check, id, origin)
-
-      // Leaving this call is a wait, in which the operator may see a failure and ask again.
-      if left is none { stand_by(check, id, origin, signals) }
-      left
-    }) catch tasks.StopReport(_) {
+    next = tasks.isolated(() => run_if_allowed(check, id, origin)) catch tasks.StopReport(_) {
       Journal.fail_unfinished_check(id, "it panicked", since(origin))
       return
     }
@@ -373,7 +371,6 @@ pub unique type Attempt {
   read_status: later nonblocking fn() -> Status,
   has_unfinished_checks: later nonblocking fn() -> Bool,
   end: later nonblocking fn(Ending) -> Bool,
-  begin_rounds: later nonblocking fn(),
   signals: Signals,
 } must finish
 
@@ -412,10 +409,7 @@ fn Attempt.wait_until(self, timeout: Duration, is_over: nonblocking fn() -> Bool
 // Asks the checks to look again, and doesn't wait. Each one that had failed is running from now on,
 // needs all of its passes afresh, and is tried as soon as its delay and its pause allow. The others
 // go on as they were.
-pub fn Attempt.look_again(self) uses tasks {
-  @begin_rounds()
-  @signals.asked.wake_all()
-}
+pub fn Attempt.look_again(self) uses tasks { @signals.asked.open() }
 
 // Completes the step, if its action succeeded and every check has passed. It doesn't wait.
 pub fn Attempt.complete(take self) -> Completion uses tasks {

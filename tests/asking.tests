@@ -1,5 +1,6 @@
 // An operator who asks the checks to look again.
 
+import runs
 import sim
 import tasks
 import verifiers { Attempt, CheckRecord, Checks, Outcome, Report, Step }
@@ -243,4 +244,217 @@ test "or if every check has passed" {
   expect report.conclusion == :completed and Calls.times("disk") == [0s]
   expect attempt_lines(report)[2..]
     == ["  check disk: due at 0.000s, ran from 0.000s to 0.000s, passed"]
+}
+
+test "asking doesn't cut a check's delay short, even if it had been stopped" {
+  is_stopped = each(false, true)
+  report = restart(
+    checks => checks.add("disk", after: 1m, disk_is_mounted),
+    attempt => {
+      if is_stopped { runs.stop_all() }
+      ask_at(10s, attempt)
+      expect attempt.record().checks[0].state == if is_stopped { :running } else { :waiting }
+      complete_or_abort(attempt)
+    },
+  )
+
+  expect Calls.times("disk") == [1m] and report.conclusion == :completed
+}
+
+test "or its pause, whether or not it had failed" {
+  window = each(0s, 1h)
+  report = restart(
+    checks => checks.add("port", after: 0s, window, pause: 40s, port_opens_at_30s),
+    attempt => {
+      ask_at(35s, attempt)
+      expect attempt.wait_for_all(1s) == :pending
+      complete_or_abort(attempt)
+    },
+  )
+
+  expect Calls.times("port") == [0s, 40s] and report.conclusion == :completed
+}
+
+test "a check in a pause keeps its passes, and one that had been stopped there doesn't" {
+  is_stopped = each(false, true)
+  _ = restart(
+    checks => checks.add("disk", after: 0s, pause: 10s, passes: 2, disk_is_mounted),
+    attempt => {
+      sleep_until(5s)
+      if is_stopped { runs.stop_all() }
+      attempt.look_again()
+      complete_or_abort(attempt)
+    },
+  )
+
+  expect Calls.times("disk") == if is_stopped { [0s, 10s, 20s][..] } else { [0s, 10s][..] }
+}
+
+test "a failed check can be asked again after any number of stops" {
+  stops = each(1, 3)
+  report = restart(disk_and_port, attempt => {
+    sleep_until(40s)
+    for _ in 0..stops { runs.stop_all() }
+    expect attempt.record().checks[1].state == :failed("refused")
+    attempt.look_again()
+    complete_or_abort(attempt)
+  })
+
+  expect Calls.times("port") == [2s, 40s] and report.conclusion == :completed
+}
+
+test "a stop straight after asking fails the check, which can be asked again straight after that" {
+  report = restart(disk_and_port, attempt => {
+    ask_at(40s, attempt)
+    runs.stop_all()
+    expect attempt.record().checks[1].state == :failed("it was stopped")
+    attempt.look_again()
+    complete_or_abort(attempt)
+  })
+
+  // Like any try that's due as the stop comes, the second one starts, and can't pass.
+  expect attempt_lines(report)[4..] == [
+    "    try 1: ran from 2.000s to 2.000s, failed: refused",
+    "    try 2: ran from 40.000s to 40.000s, failed: it was stopped",
+    "    try 3: ran from 41.000s to 41.000s, passed",
+  ]
+}
+
+test "a try that holds off its stop is still under way, so no other starts beside it" {
+  report = restart(
+    checks => checks.add("port", after: 0s, () => {
+      _ = Calls.note("port")
+      _ = tasks.uncanceled(1h, () => tasks.sleep(5s))
+      :ok
+    }),
+    attempt => {
+      sleep_until(1s)
+      runs.stop_all()
+      ask_at(2s, attempt)
+      expect attempt.wait() == :failed and Calls.now() == 5s
+      attempt.look_again()
+      complete_or_abort(attempt)
+    },
+  )
+
+  expect attempt_lines(report)[3..] == [
+    "    try 1: ran from 0.000s to 5.000s, failed: it was stopped",
+    "    try 2: ran from 6.000s to 11.000s, passed",
+  ]
+}
+
+test "a new try has its time limit" {
+  report = restart(
+    checks => checks.add("port", after: 0s, time_limit: 2s, () => {
+      _ = tasks.sleep(1h)
+      :ok
+    }),
+    attempt => {
+      ask_at(10s, attempt)
+      complete_or_abort(attempt)
+    },
+  )
+
+  expect attempt_lines(report)[3..]
+    == ["    tries 1 to 2: ran from 0.000s to 12.000s, failed: it timed out"]
+}
+
+test "no try starts if the attempt ends straight after the asking" {
+  report = restart(disk_and_port, attempt => {
+    ask_at(40s, attempt)
+    attempt.abort()
+  })
+
+  expect Calls.times("port") == [2s] and Calls.now() == 40s
+  expect attempt_lines(report)[3..] == [
+    "  check port answers: due at 2.000s, ran from 2.000s, result discarded",
+    "    try 1: ran from 2.000s to 2.000s, failed: refused",
+  ]
+}
+
+test "several tasks can ask and wait at once, and their deadlines don't reach the try" {
+  report = restart(slow_port, attempt => {
+    sleep_until(10s)
+    verdicts = tasks.map_index(4, _ => {
+      tasks.limit_waits(1s, () => attempt.look_again())
+      attempt.wait()
+    })
+
+    expect verdicts.all(verdict => verdict is :passed) and Calls.now() == 15s
+    complete_or_abort(attempt)
+  })
+
+  expect Calls.times("port") == [0s, 10s] and report.conclusion == :completed
+}
+
+test "the operator of a canceled runbook can still ask, since the checks go on until it's done" {
+  report = tasks.limit_waits(1s, () => restart(disk_and_port, attempt => {
+    tasks.uncanceled(1h, () => {
+      ask_at(40s, attempt)
+      expect attempt.wait() == :passed
+    })
+
+    complete_or_abort(attempt)
+  }))
+
+  expect report.conclusion == :completed
+}
+
+// However few turns the check's task has had since it failed.
+test "asking as soon as a check has failed counts, and so does a stop that follows it" {
+  turns = each(0..8)
+  stops = each(false, true)
+  simulate(except: [:task_panic], () => {
+    _ = restart(
+      checks => checks.add("port", after: 0s, () => if Calls.note("port") == 1 {
+        refused
+      } else {
+        :ok
+      }),
+      attempt => {
+        for _ in 0..turns { _ = tasks.sleep(0s) }
+        if attempt.record().status() is :pending { _ = attempt.wait() }
+        attempt.look_again()
+        if stops { runs.stop_all() }
+        expect attempt.wait() == if stops { :failed } else { :passed }
+        attempt.abort()
+      },
+    )
+  })
+}
+
+test "an operator's panic is still its caller's when a check has failed" {
+  sim.allow_panics(1)
+  expect tasks.isolated(() => restart(disk_and_port, attempt => {
+    if attempt.wait() is :failed { panic("a bug in the operator") }
+    attempt.abort()
+  })) fails tasks.StopReport { reason: :panic, .. }
+
+  expect Calls.now() == 2s
+}
+
+// Runs 1 and 2 are the checks', and run 3 keeps their functions.
+test "if memory runs out as a check is restarted, it fails, and can be asked again" {
+  simulate(replay: "task_panic(Runs.offer, 4)", () => {
+    report = restart(disk_and_port, attempt => {
+      unverified = ask_in_vain_at(40s, attempt)
+      expect unverified.record().checks[1].state == :failed("it panicked")
+      ask_at(50s, unverified)
+      complete_or_abort(unverified)
+    })
+
+    expect Calls.times("port") == [2s, 50s] and report.conclusion == :completed
+  })
+}
+
+test "if it runs out as the checks are started or stopped, asking does nothing, and nobody waits" {
+  simulate(replay: "task_panic(Runs.offer, {each(1..=4)})", () => {
+    report = restart(disk_and_port, attempt => {
+      sleep_until(10s)
+      runs.stop_all()
+      ask_in_vain_at(40s, attempt).abort()
+    })
+
+    expect first_check(report).round == 0 and report.attempts[0].record.checks[1].round == 0
+  })
 }

@@ -48,10 +48,14 @@ type PanicPlace = before_waiting | after_waiting | in_all | in_map | in_cleanup
 type Patience = sleep(Span) | wait(Span) | wait_for_all
 type Choice = retry | skip | abort
 
+// Each time, the operator waits in this way and then asks the checks to look again.
+type Asks = List<Patience> where it.size <= 3
+
 data AttemptPlan {
   action_takes: Span,
   action_end: ActionEnd,
   checks: CheckPlans,
+  asks: Asks = [],
   patience: Patience,
   tries_to_complete: Bool,
   otherwise: Choice,
@@ -82,6 +86,7 @@ type Event =
   | action_ended(Int)
   | try_began(Int, Int, Int)
   | try_answered(Int, Int, Int)
+  | asked(Int)
   | checks_stopped(Int)
   | ended(Int, Ending)
 
@@ -175,11 +180,8 @@ fn probe(runbook: Int, attempt: Int, index: Int, check: CheckPlan) -> Outcome {
   outcome_of(plan.passes)
 }
 
-// An ending is noted before it's made, since a check that's canceled may answer at once.
-fn operate(runbook: Int, plans: [AttemptPlan], take attempt: Attempt) {
-  number = attempts_begun(runbook) - 1
-  plan = plan_of(plans, number)
-  match plan.patience {
+fn be_patient(patience: Patience, runbook: Int, number: Int, plan: AttemptPlan, attempt: Attempt) {
+  match patience {
     :sleep(span) => _ = tasks.sleep(span.time)
     :wait(span) => {
       deadline = Clock.monotonic() + span.time
@@ -195,7 +197,23 @@ fn operate(runbook: Int, plans: [AttemptPlan], take attempt: Attempt) {
         or states_seen(seen, number, plan).all(state => state is :passed | :failed(_))
     }
   }
+}
 
+// An ending is noted before it's made, since a check that's canceled may answer at once.
+fn operate(runbook: Int, plans: [AttemptPlan], take attempt: Attempt) {
+  number = attempts_begun(runbook) - 1
+  plan = plan_of(plans, number)
+  for patience in plan.asks {
+    be_patient(patience, runbook, number, plan, attempt)
+    Witness.see(runbook, :asked(number))
+    attempt.look_again()
+
+    // Asking doesn't wait, so nothing else has happened since.
+    expect Witness.sightings(runbook).last() is some(last)
+      and last == Sighting { event: :asked(number), at: Clock.monotonic() }
+  }
+
+  be_patient(plan.patience, runbook, number, plan, attempt)
   if not plan.tries_to_complete { return give_up(runbook, number, plan.otherwise, attempt) }
 
   seen = Witness.sightings(runbook)
@@ -273,6 +291,8 @@ fn run_and_judge(runbook: Int, plans: [AttemptPlan], max_lateness: Duration = fo
       expect attempt.record.checks[index].delay == check.delay.time
       expect attempt.record.checks[index].policy == check.policy()
       expect attempt.record.checks[index].state == state_seen(seen[..end], number, index, check)
+      expect attempt.record.checks[index].round
+        == replay(seen[..end], number, index, check).times_revived
     }
   }
 }
@@ -327,7 +347,8 @@ fn judge_times(
   }
 }
 
-// Each try begins before its attempt's end, and after the delay or the pause that it follows.
+// Each try begins before its attempt's end, and after the delay or the pause that it follows. If
+// its check had failed, it's due once that has passed and the operator has asked.
 fn judge_starts(
   seen: [Sighting],
   attempt: Int,
@@ -347,7 +368,8 @@ fn judge_starts(
     before = find(seen, event) else panic("a try began too soon")
     began = find(seen, :try_began(attempt, index, number)) else panic("a try is missing")
     expect not plan.action_fails() and before < began < end
-    expect 0s <= seen[began].at - (seen[before].at + wait) <= max_lateness
+    asked_at = replay(seen[..began], attempt, index, check).revived_at else seen[before].at
+    expect 0s <= seen[began].at - max(seen[before].at + wait, asked_at) <= max_lateness
   }
 }
 
@@ -370,26 +392,52 @@ fn tries_seen(seen: [Sighting], attempt: Int, index: Int, check: CheckPlan) -> L
   tries
 }
 
-// What a check's state would be if its attempt ended now. No try follows one that decides it.
-fn state_seen(seen: [Sighting], attempt: Int, index: Int, check: CheckPlan) -> CheckState {
+// `state` is what a check's would be if its attempt ended now. It's revived when it has failed and
+// the operator asks.
+data CheckSeen {
+  state: CheckState = :never_ran,
+  times_revived: Int = 0,
+  revived_at: MonotonicTime? = none,
+}
+
+// No try follows one that decides a check, until it's revived, and none overlaps another.
+fn replay(seen: [Sighting], attempt: Int, index: Int, check: CheckPlan) -> CheckSeen {
   action_ended = find(seen, :action_ended(attempt)) else panic("the action never ended")
   policy = check.policy()
   closes_at = seen[action_ended].at + check.delay.time + policy.window
-  var state = CheckState.never_ran, count = 0
-  for each in tries_seen(seen, attempt, index, check) {
-    expect state is :never_ran | :discarded
-    state = :discarded
-    answered = each.answered else continue
-    if each.outcome is some(:failed(why)) {
+  tries = tries_seen(seen, attempt, index, check)
+  var so_far = CheckSeen {}, count = 0, begun = 0, answered = 0
+  for sighting in seen {
+    if sighting.event == :asked(attempt) and so_far.state is :failed(_) {
+      so_far = CheckSeen {
+        state: :discarded,
+        times_revived: so_far.times_revived + 1,
+        revived_at: sighting.at,
+      }
+
       count = 0
-      if answered + policy.pause > closes_at { state = :failed(why) }
-    } else {
-      count += 1
-      if count == policy.passes { state = :passed }
+    } else if sighting.event == :try_began(attempt, index, begun) {
+      expect so_far.state is :never_ran | :discarded and begun == answered
+      so_far.state = :discarded
+      begun += 1
+    } else if sighting.event == :try_answered(attempt, index, answered) {
+      if tries[answered].outcome is some(:failed(why)) {
+        count = 0
+        if sighting.at + policy.pause > closes_at { so_far.state = :failed(why) }
+      } else {
+        count += 1
+        if count == policy.passes { so_far.state = :passed }
+      }
+
+      answered += 1
     }
   }
 
-  state
+  so_far
+}
+
+fn state_seen(seen: [Sighting], attempt: Int, index: Int, check: CheckPlan) -> CheckState {
+  replay(seen, attempt, index, check).state
 }
 
 fn states_seen(seen: [Sighting], attempt: Int, plan: AttemptPlan) -> List<CheckState> {
@@ -444,6 +492,28 @@ test "and when it comes just as a pause ends, or a try reaches its time limit" {
       CheckPlan { delay: :instant, tries: [TryPlan { takes: :long, passes: true }], trying },
     ],
     patience: :sleep(:short),
+    otherwise: :retry,
+  }
+
+  simulate(except: [:task_panic], () => run_and_judge(0, [racing, racing]))
+}
+
+test "and when the operator asks just as checks fail, reach a pause's end or are due" {
+  fails_twice: TryPlans = [
+    TryPlan { takes: :short, passes: false },
+    TryPlan { takes: :instant, passes: false },
+    TryPlan { takes: :instant, passes: true },
+  ]
+
+  trying = Trying { window: :instant, pause: :short, passes: 2, time_limit: none }
+  racing = AttemptPlan {
+    ..plan_of([], 0),
+    checks: [
+      CheckPlan { delay: :instant, tries: fails_twice },
+      CheckPlan { delay: :instant, tries: fails_twice, trying },
+      CheckPlan { delay: :long, tries: fails_twice },
+    ],
+    asks: [:sleep(:short), :sleep(:short), :wait_for_all],
     otherwise: :retry,
   }
 

@@ -458,3 +458,56 @@ test "if it runs out as the checks are started or stopped, asking does nothing, 
     expect first_check(report).round == 0 and report.attempts[0].record.checks[1].round == 0
   })
 }
+
+type Move = ask | stop | take_a_turn | sleep | wait
+type Moves = List<Move> where it.size <= 12
+
+// Notes its start and its end, and holds off any stop in between.
+fn stubborn() -> Outcome {
+  expect Calls.note("began") == Calls.times("ended").size + 1
+  _ = tasks.uncanceled(1h, () => tasks.sleep(1s))
+  _ = Calls.note("ended")
+  refused
+}
+
+fn make(move: Move, attempt: Attempt) {
+  before = attempt.record()
+  match move {
+    :ask => attempt.look_again()
+    :stop => runs.stop_all()
+    :take_a_turn => _ = tasks.sleep(0s)
+    :sleep => _ = tasks.sleep(1s)
+    :wait => expect attempt.wait_for_all(1h) is not :pending
+  }
+
+  for index, check in attempt.record().checks {
+    was = before.checks[index]
+    finished = was.tries.filter(each => each.outcome is not none)
+    expect check.tries.first_items(finished.size) == finished
+    if move is :ask {
+      expect check.tries == was.tries
+      expect check.state == if was.state is :failed(_) { :running } else { was.state }
+    }
+  }
+}
+
+test "whatever the mix of asking and stopping, no try is lost or overlaps another" (moves: Moves) {
+  simulate(except: [:task_panic], () => {
+    report = restart(
+      checks => {
+        checks.add("stubborn", after: 0s, stubborn)
+        checks.add("disk", after: 1s, passes: 2, disk_is_mounted)
+      },
+      attempt => {
+        for move in moves + [:wait, :ask, :wait] { make(move, attempt) }
+        attempt.abort()
+      },
+    )
+
+    [stubborn_check, disk] = report.attempts[0].record.checks else panic("a check is missing")
+    expect Calls.times("restart").size == 1 and report.attempts.size == 1
+    expect stubborn_check.state == :failed("refused") and disk.state == :passed
+    expect stubborn_check.tries.size == Calls.times("began").size
+    expect disk.tries.size == Calls.times("disk").size
+  })
+}

@@ -47,6 +47,13 @@ pub type Ledger {
     every check in attempt.record.checks { has_its_tries(check) }
   }
 
+  // A check never has two tries under way.
+  claim if @open is some(record) {
+    every check in record.checks {
+      every at, each in check.tries { each.outcome is not none or at == check.tries.size - 1 }
+    }
+  }
+
   // No lucky or late answer passes a check.
   claim if @open is some(record) {
     every check in record.checks {
@@ -77,7 +84,8 @@ pub type Ledger {
   claim if @open is some(record) { comes_next(@ended, @ended.size, record.position) }
   claim every at, attempt in @ended { comes_next(@ended, at, attempt.record.position) }
 
-  // A try that has started is never lost, even as its attempt ends.
+  // A try that has started is never lost, even as its attempt ends, and one from before its check
+  // was asked again never comes to count.
   claim every method {
     if old @open is some(before) {
       after = if @ended.size > old @ended.size {
@@ -86,7 +94,7 @@ pub type Ledger {
         @open
       }
 
-      after is some(record) and keeps_tries(before, record)
+      after is some(record) and keeps_tries(before, record) and keeps_rounds_apart(before, record)
     }
   }
 
@@ -135,6 +143,8 @@ pub fn Ledger.open_attempt(
         and check.delay == registered[at].delay
         and check.policy == registered[at].policy
         and check.tries.is_empty()
+        and check.round == 0
+        and check.earlier_tries == 0
         and check.earliest == record.action.ended_at + check.delay
         and check.state == if record.action.outcome is :ok { :waiting } else { :never_ran }
     }
@@ -317,6 +327,32 @@ fn finish_open_try(edit tries: [TryRecord], take outcome: Outcome, now: Elapsed)
 // Asks a check to look again. If it had failed, this begins its next round, and returns that
 // round's id. Its delay and its pause still decide when it may be tried.
 pub fn Ledger.begin_round(edit self, attempt: Size, index: Size) -> CheckId? {
+  // Only a failed check changes, and it keeps its tries and all that says when its window closes.
+  claim if attempt == old @ended.size
+      and old @open is some(record)
+      and record.checks.get(index) is some(before)
+      and before.state is :failed(_) {
+    result is some(id)
+      and id == CheckId { attempt, index, round: before.round + 1 }
+      and changes_only(old self, self, id)
+      and @check(id) == CheckRecord {
+        ..before,
+        state: :running,
+        finished_at: none,
+        round: id.round,
+        earlier_tries: before.tries.size,
+      }
+  } else {
+    result is none and identical(self, old self)
+  }
+
+  // Asking never starts or ends an attempt, or gets a step completed with no new try.
+  claim @ended == old @ended and (@open is none) == (old @open is none)
+  claim if @open is some(record) and is_verified(record) { old @open == record }
+
+  // If the action failed, asking does nothing.
+  claim if old @open is some(record) and record.action.outcome is :failed(_) { result is none }
+
   if attempt != @ended.size { return none }
   edit record = @open else return none
   edit check = record.checks.get(index) else return none
@@ -446,10 +482,11 @@ fn Ledger.conclusion(self, step_count: Size) -> Conclusion {
 
 // The claims above are written in these terms.
 
-// The check with this id, if it belongs to the open attempt.
+// The check with this id, if it belongs to the open attempt and is in this round.
 spec fn Ledger.check(self, id: CheckId) -> CheckRecord? {
   record = try @open
-  if id.attempt == @ended.size { record.checks.get(id.index) } else { none }
+  check = try record.checks.get(id.index)
+  if id.attempt == @ended.size and id.round == check.round { check } else { none }
 }
 
 // This is in whole microseconds, since a sum of Durations stops at the end of their range.
@@ -463,7 +500,7 @@ spec fn keeps_delays(record: AttemptRecord) -> Bool {
       and (check.state is :never_ran or record.action.outcome is :ok)
       and match check.started_at {
         some(start) => has_settled(record.action, check.delay, start)
-        none => check.state is :waiting | :never_ran | :failed(_)
+        none => check.state is :waiting | :never_ran | :failed(_) or was_asked_again(check)
       }
   }
 }
@@ -475,11 +512,14 @@ spec fn checks_follow_action(record: AttemptRecord) -> Bool {
   }
 }
 
-// A check can fail without having started, if its task is stopped.
+spec fn was_asked_again(check: CheckRecord) -> Bool { check.state is :running and check.round > 0 }
+
+// A check can fail without having started, if its task is stopped, and can then be asked again.
 spec fn has_its_times(check: CheckRecord) -> Bool {
   match check.state {
     :waiting | :never_ran => check.started_at is none and check.finished_at is none
-    :running | :discarded => check.started_at is not none and check.finished_at is none
+    :running | :discarded =>
+      (check.started_at is not none or was_asked_again(check)) and check.finished_at is none
     :passed => check.started_at is not none and check.finished_at is not none
     :failed(_) => check.finished_at is not none
   }
@@ -514,9 +554,11 @@ spec fn is_in_time(start: Elapsed, finish: Elapsed, policy: Policy) -> Bool {
   if policy.time_limit is some(limit) { finish.micros() < start.micros() + limit.micros() }
 }
 
+// Only the tries of its latest round count.
 spec fn ends_in_passes(check: CheckRecord) -> Bool {
   first = check.tries.size - check.policy.passes
-  first >= 0 and every at in first..check.tries.size { check.tries[at].outcome is some(:ok) }
+  first >= check.earlier_tries
+    and every at in first..check.tries.size { check.tries[at].outcome is some(:ok) }
 }
 
 spec fn has_earned_its_pass(check: CheckRecord) -> Bool {
@@ -616,6 +658,13 @@ spec fn keeps_tries(before: AttemptRecord, after: AttemptRecord) -> Bool {
   }
 }
 
+spec fn keeps_rounds_apart(before: AttemptRecord, after: AttemptRecord) -> Bool {
+  after.checks.size == before.checks.size and every index, was in before.checks {
+    check = after.checks[index]
+    check.earlier_tries == if check.round == was.round { was.earlier_tries } else { was.tries.size }
+  }
+}
+
 spec fn changes_only(before: Ledger, after: Ledger, id: CheckId) -> Bool {
   after.ended == before.ended and match (before.open, after.open) {
     (none, none) => true
@@ -629,7 +678,10 @@ spec fn is_final_form(ended: AttemptRecord, open: AttemptRecord) -> Bool {
   is_same_attempt(ended, open) and every at, check in open.checks {
     match check.state {
       :waiting => ended.checks[at] == CheckRecord { ..check, state: :never_ran }
-      :running => ended.checks[at] == CheckRecord { ..check, state: :discarded }
+      :running => ended.checks[at] == CheckRecord {
+        ..check,
+        state: if check.started_at is none { :never_ran } else { :discarded },
+      }
       else => ended.checks[at] == check
     }
   }

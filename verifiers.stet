@@ -224,7 +224,13 @@ fn record_panic(step: Str, started_at: Elapsed, origin: MonotonicTime) {
 
 // Only a run can keep a check's function, so each attempt has one that keeps them all, in case the
 // operator asks them to look again.
+// allow(may-not-terminate): it only starts itself again once for each stop.
 fn start_keeper(checks: List<Check>, attempt: Size, origin: MonotonicTime, signals: Signals) {
+  // Asking never repeats an action, or starts or ends an attempt.
+  claim never uses perform
+  claim never uses Journal.open_attempt
+  claim never uses Journal.end_attempt
+
   _ = runs.start(
     () => tasks.cancel_on_wake(signals.attempt_ended, () => {
       loop {
@@ -252,6 +258,7 @@ fn restart_failed(checks: [Check], attempt: Size, origin: MonotonicTime, signals
 
 // Starts a run, or returns false if that panics, as it does when memory runs out. The panic would
 // otherwise reach the operator that had asked or stopped the checks, and the report would be lost.
+// allow(may-not-terminate): starting a run returns at that run's first wait.
 fn try_to(start: concurrent nonblocking fn()) -> Bool {
   runs.call(start, () => {}) catch runs.Panicked(_) {
     _ = runs.after_undo()

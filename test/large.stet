@@ -1,10 +1,12 @@
 // Runs far larger runbooks than anyone writes by hand, on the real clock.
 
+import runs
 import verifiers { Attempt, Checks, Outcome, Report, Step }
 
 const check_count = 20_000
 const step_count = 20_000
 const try_count = 20_000
+const ask_count = 20_000
 
 fn register(count: Int, edit checks: Checks) -> Outcome {
   for n in 0..count { checks.add("check {n}", after: n * 20us, () => :ok) }
@@ -76,9 +78,45 @@ fn try_at_size(count: Int, passes: Int) {
   Console.print("{count} checks of {passes} tries took {Clock.monotonic() - began}")
 }
 
+// Asks as soon as the checks have failed. Before every other request, it stops every run.
+fn ask_at_size(count: Int, asks: Int) {
+  began = Clock.monotonic()
+  report = verifiers.run(
+    () => [
+      Step {
+        name: "step",
+        action: checks => {
+          for n in 0..count {
+            checks.add("check {n}", after: 0s, pause: 1us, () => :failed("no"))
+          }
+
+          :ok
+        },
+      },
+    ],
+    attempt => {
+      for n in 0..asks {
+        _ = attempt.wait_for_all()
+        if n % 2 == 1 { runs.stop_all() }
+        attempt.look_again()
+      }
+
+      _ = attempt.wait_for_all()
+      attempt.abort()
+    },
+  )
+
+  is_whole = report.attempts[0].record.checks.all(check => check.state == :failed("no"))
+    and "{report}".count("    tries 1 to {asks + 1}: ") == count
+  if not is_whole { panic("the report is wrong") }
+  Console.print("{count} checks asked {asks} times took {Clock.monotonic() - began}")
+}
+
 fn main() {
   run_at_size(1, check_count)
   run_at_size(step_count, 1)
   try_at_size(1, try_count)
   try_at_size(check_count, 3)
+  ask_at_size(1, ask_count)
+  ask_at_size(check_count, 2)
 }

@@ -60,11 +60,12 @@
   said `:ok`. A stop during a pause fails the check, and adds no try.
 - The operator may ask an open attempt's checks to look again, any number of times. Asking doesn't
   wait, and does nothing if the action failed.
-- A check that had failed, even by a panic or a stop, is running from the moment of asking, and needs
-  all of its passes afresh. It's tried at once, or as soon as its delay and its pause have passed.
-  Its window isn't extended.
+- A check that had failed, even by a panic or a stop, is running from the moment of asking, and
+  needs all of its passes afresh. It's tried at once, or as soon as its delay and its pause have
+  passed. Its window isn't extended.
 - Asking changes no other check. One that's waiting or in a pause keeps its time and its passes so
-  far. One with a try under way may still fail by that try, even if it was stopped before the asking.
+  far. One with a try under way may still fail by that try, even if it was stopped before the
+  asking.
 - A check that's asked again has its latest result. A stop between tries isn't a try, so the report
   no longer shows that failure. If the attempt ends first, the result is discarded, or the check
   "never ran" if it has no tries at all.

@@ -53,6 +53,7 @@ A check may be a closure, and may use ports and wait.
 | `wait(timeout)` | Waits until every check has passed or one has failed. Returns `:passed`, `:failed`, `:pending` if the time ran out, or `:canceled` if its task was. The timeout is optional. |
 | `wait_for_all(timeout)` | The same, but after a failure it still waits for the other checks. |
 | `record()` | Returns the step, the attempt's number, and the state of the action and each check. |
+| `look_again()` | Asks the checks to look again, without repeating the action. It doesn't wait. See below. |
 | `complete()` | Completes the step. If it isn't verified, the attempt comes back in `:refused`. |
 | `retry()` | Starts the step again from its action, which registers new checks. |
 | `skip(reason)` | Moves on without the step. A blank reason panics, so pass what a person typed through `Reason.of`, which returns none for one. |
@@ -103,12 +104,51 @@ Give any of these, in this order. With none, a check is tried once.
 | `passes` | `1` | How many tries in a row have to pass. Until then, a pass is followed by another try, even once the window has closed. |
 | `time_limit` | none | Cancels a try after this long. One that takes this long or longer has failed with "it timed out", whatever it says. |
 
+Leave some slack in the window. On a real clock each try and pause runs slightly long, so a window
+of 3 s with a pause of 1 s gives three tries, since the fourth would be due just after the close.
+For four, make it 3.5 s.
+
 The check is running until it passes or fails, pauses included, so a failed try with another to come
 doesn't end the operator's wait. A try that panics or is stopped fails the check at once. Each new
 attempt starts with a new window, and no passes.
 
 A check's record lists its `tries`, and `record()` has those so far. The text shows them if the
-check has a window above zero or needs more than one pass.
+check has a window above zero, needs more than one pass, or had failed and was asked again.
+
+## Asking the checks to look again
+
+If you've mended the cause of a failure by hand, `look_again` verifies the step without repeating
+its action. This operator lets a person do that as often as they like.
+
+```stet
+fn operate(take attempt: Attempt) {
+  while attempt.wait_for_all() is :failed and wants_another_look() { attempt.look_again() }
+  if attempt.complete() is :refused(unverified) { unverified.abort() }
+}
+
+fn wants_another_look() -> Bool {
+  Console.print("The step has failed. Mend the cause and type y to look again, or n to abort.")
+  answer = io.read_stdin_line(100) catch _ { return false }
+  answer is some(line) and line == "y".bytes
+}
+```
+
+```
+  check port answers: due at 2.000s, ran from 2.000s to 40.000s, passed
+    try 1: ran from 2.000s to 2.000s, failed: refused
+    try 2: ran from 40.000s to 40.000s, passed
+```
+
+- A check that had failed, even by a panic or a stop, is running from the moment of asking, so the
+  attempt is pending and `wait` waits for it. It's tried at once, and needs all of its passes
+  afresh. Its window isn't extended, so once that has closed, one failed try fails it again.
+- **No try starts before its check's delay or pause has passed.** If you ask sooner, the try comes
+  as soon as it has. So asking doesn't hurry a check that's waiting or in a pause.
+- A check that has passed, or has a try under way, is left alone. If the action failed, asking does
+  nothing.
+
+New tries follow the old ones in the check's record. Its `round` is how many times it had failed and
+was asked again, and `earlier_tries` is how many tries it had the last time.
 
 ## Limits
 
@@ -137,14 +177,19 @@ The ledger (ledger.stet) decides what may happen, and keeps the record. For any 
 
 - A check's earliest time is its action's end plus its delay, and never before that end. A try is
   allowed to start exactly when that delay has passed, its action succeeded, its attempt is still
-  open, the check hasn't passed or failed, and any try before it finished at least a pause ago.
+  open, the check is waiting or running in the round that's named, and any try before it finished at
+  least a pause ago.
 - A check has passed only if its last tries, as many as it needs, all passed in that attempt, each
-  inside its time limit. It passes as soon as they have.
+  inside its time limit, and none is from before it last failed and was asked again. It passes as
+  soon as they have.
 - Unless it panics or is stopped, a try that finishes at its time limit or later has failed with "it
   timed out", and one that's in time has the outcome that it gave. If that's a failure, the check
   goes on exactly when the next try would be due by the window's close, and otherwise fails with it.
 - Every try that's allowed to start is recorded, and stays in its attempt's record. One that has
-  finished never changes.
+  finished never changes, and a check's record never has two under way.
+- Asking changes a check exactly when it has failed and its attempt is open. It's then running, with
+  the same tries, delay and window. Asking starts and ends no attempt, and does nothing if the
+  action failed. From then on, a call that names its earlier round is refused, and changes nothing.
 - A step can be completed exactly when its action succeeded and every check of that attempt passed.
 - An attempt has failed exactly when its action or a check has. One that's pending always has a
   check that's waiting or running.
@@ -164,6 +209,7 @@ Of the code that feeds the ledger (verifiers.stet):
 - The operator gets an attempt only once the ledger has opened it, whether its action returned or
   panicked. One that's opened after a panic has the failure "it panicked", so the ledger never lets
   it be completed, or lets its checks run.
+- The code that answers `look_again` never calls an action, or opens or ends an attempt.
 - A try runs if and only if the ledger allows it, once for each such answer. The ledger is asked
   with a time that was read from the clock, and the package doesn't sleep or wait for a task between
   its answer and the try's start.
@@ -195,6 +241,8 @@ blank reason are checked at run time, and panic.
 - That what runs for a check is the function that was registered, called once for each try.
 - Starting each try once it's due, and canceling it at its time limit or when its attempt ends.
 - Failing a check that panics or is stopped, and going on with the runbook.
+- That `look_again` doesn't wait, reaches every check, even after a stop, and gets each failed one
+  tried again, and that no call of a check's function overlaps another.
 - Waking an operator that waits, and what `wait` and `wait_for_all` return.
 - What a canceled runbook does, and that a direct cancel arrives even if your code never waits.
 - That an action's panic ends nothing but the action, and that its record has the right times and
@@ -204,5 +252,5 @@ blank reason are checked at run time, and panic.
 
 Generated runbooks and operators run under many orders of tasks, and each state, try, time, verdict
 and conclusion is compared with what the actions and checks saw (tests/rules.tests). test/large.stet
-runs 20,000 steps, 20,000 checks and 20,000 tries on the real clock. test/panic.sh has an action
-panic there, and test/time_limits.stet has tries run out of time.
+runs 20,000 steps, 20,000 checks, 20,000 tries and 20,000 requests to look again on the real clock.
+test/panic.sh has an action panic there, and test/time_limits.stet has tries run out of time.

@@ -173,34 +173,35 @@ was asked again, and `earlier_tries` is how many tries it had the last time.
 
 ## What's proved
 
-The ledger (ledger.stet) decides what may happen, and keeps the record. For any calls, at any times:
+The ledger (ledger.stet) decides what may happen, and keeps the record. It's told the time, the
+steps and each result. Whatever it's told, and in whatever order:
 
-- A check's earliest time is its action's end plus its delay, and never before that end. A try is
-  allowed to start exactly when that delay has passed, its action succeeded, its attempt is still
-  open, the check is waiting or running in the round that's named, and any try before it finished at
-  least a pause ago.
+- A check's earliest time is its action's end plus its delay, and never before that end.
+- A try is allowed to start exactly when its action succeeded, its attempt is still open, its check
+  is waiting or running, the delay has passed, and any try before it finished at least a pause ago.
 - A check has passed only if its last tries, as many as it needs, all passed in that attempt, each
-  inside its time limit, and none is from before it last failed and was asked again. It passes as
-  soon as they have.
+  inside its time limit. Tries from before it last failed and was asked again don't count. It passes
+  as soon as it has enough.
 - Unless it panics or is stopped, a try that finishes at its time limit or later has failed with "it
   timed out", and one that's in time has the outcome that it gave. If that's a failure, the check
   goes on exactly when the next try would be due by the window's close, and otherwise fails with it.
 - Every try that's allowed to start is recorded, and stays in its attempt's record. One that has
   finished never changes, and a check's record never has two under way.
-- Asking changes a check exactly when it has failed and its attempt is open. It's then running, with
-  the same tries, delay and window. Asking starts and ends no attempt, and does nothing if the
-  action failed. From then on, a call that names its earlier round is refused, and changes nothing.
+- Asking a check to look again changes it exactly when it has failed and its attempt is open. It's
+  then running, with the same tries, delay and window, and a task that's left from before the asking
+  can't start a try or give a result. Asking starts and ends no attempt, and does nothing if the
+  action failed.
 - A step can be completed exactly when its action succeeded and every check of that attempt passed.
 - An attempt has failed exactly when its action or a check has. One that's pending always has a
-  check that's waiting or running.
-- Once an attempt has ended, its checks are refused, and their results change nothing.
+  check that's recorded as waiting or running.
+- Once an attempt has ended, no try of its checks is allowed, and their results change nothing.
 - An attempt that has ended has one ending, and its record never changes.
 - Attempts follow the steps' order, and none follows an abort.
 - An attempt's end, and a check's or a try's start and finish, are recorded as the times that the
   ledger was given. Every check that passed or failed has a finish, and no other does.
 - The report holds every ended attempt, and `not_reached` is just the steps that had none. Its
   conclusion is the one that the attempts' endings call for, and is `completed` only if every step
-  has a verified attempt.
+  has an attempt whose action succeeded and whose checks all passed.
 
 Of the code that feeds the ledger (verifiers.stet):
 
@@ -209,21 +210,23 @@ Of the code that feeds the ledger (verifiers.stet):
 - The operator gets an attempt only once the ledger has opened it, whether its action returned or
   panicked. One that's opened after a panic has the failure "it panicked", so the ledger never lets
   it be completed, or lets its checks run.
-- The code that answers `look_again` never calls an action, or opens or ends an attempt.
-- A try runs if and only if the ledger allows it, once for each such answer. The ledger is asked
-  with a time that was read from the clock, and the package doesn't sleep or wait for a task between
-  its answer and the try's start.
-- The answer that the ledger hears for a try is the one that it returned, with a time that was read
-  from the clock afterward. A panic or a stop is recorded by other code, which can only fail a
-  check.
-- A failure that a try returns always reaches the ledger. A pass does exactly when its task is
-  then found not to have been stopped.
+- The task that restarts failed checks never calls an action, or opens or ends an attempt. That
+  `look_again` does nothing but wake that task is only tested.
+- A try runs exactly when the ledger allows it, and once each time. The ledger is asked with a time
+  from the clock, and the package doesn't sleep or wait for a task between the answer and the try's
+  start.
+- The ledger hears a try's own answer, with a time that was read from the clock afterward. It hears
+  each failure, and hears a pass exactly when the try wasn't stopped. A panic or a stop is recorded
+  by other code, which can only fail a check.
 
-The proofs don't say that a call returns, or that a check's task ever asks the ledger. They assume
-that each task has sole use of the ledger during a call. The last three stop at `Check.run`, which
-calls your function under its time limit, and at `was_stopped`, the line that asks the runtime. They
-also assume that a check doesn't call back into this package, so they don't cover one that runs a
-runbook of its own.
+The proofs stop short in these ways:
+
+- They don't say that anything ever happens: that a check is tried, that its result gets recorded if
+  memory runs out, or that an operator's wait ends.
+- The last two rules leave out two small functions, which are only tested. `Check.run` calls your
+  function under its time limit and passes on its answer, and `was_stopped` asks the runtime whether
+  the try was stopped. Those rules also don't cover a check that runs a runbook of its own.
+- They assume that only one task uses the ledger at a time.
 
 ## What's checked
 
@@ -237,6 +240,10 @@ blank reason are checked at run time, and panic.
 ## What's only tested
 
 - Timing the action, and passing its outcome and its checks, with their options, to the ledger.
+- That the action and its tries are timed from the same start, which a delay needs in order to hold
+  on the real clock.
+- Giving the ledger all of the runbook's steps, from which it works out the report's conclusion and
+  `not_reached`.
 - Running the step that the ledger names next, and ending an attempt as the operator asked.
 - That what runs for a check is the function that was registered, called once for each try.
 - Starting each try once it's due, and canceling it at its time limit or when its attempt ends.

@@ -76,3 +76,123 @@ README.md or NOTES.md allows each of these, but they could hurt a user.
    checks filled it with failures of 5,000 bytes, and the operator skipped their step. The next
    step's action ran, and its check, which only says `:ok`, "panicked". At 16M and 32M with 50 such
    checks, that action was sometimes called and then reported as failed, which invites a repeat.
+
+## 2027-01-07, of ae192e1
+
+Four bugs were found. **The first three only show when the package is added with `stet add`,** as
+README.md says. The same programs give the right answer when they're built inside this project,
+where all of its tests run. The code is as it was at the review above, so that bug is still open.
+
+### What was tried
+
+A separate program added the package, and ran on the real clock. Apart from the bugs, these all gave
+the right answer:
+
+- A cancel and a deadline in 15 kinds of action, including races, child processes and a nested
+  runbook. Real signals while an action or the operator computes, with up to 20,000 checks.
+- A prompt on a terminal and on a pipe while checks run, and Ctrl-C at that prompt.
+- Checks that call a slow HTTP server over pooled connections, through time limits and retries, and
+  that run a child which ignores its signal. A child that an action starts and keeps.
+- 35,000 tries that said `:ok` after their time limit had cut them short. None passed.
+- Stops, cleanups, and panics in runs and races, set off from inside an action or a check.
+- Unicode line breaks, text that looks like an escape, and failures of several megabytes.
+- 300,000 checks at once, 400,000 retries, and 400,000 runbooks in a row, which leaked no memory.
+
+### Bug 1: 5 s after a cancel, an open attempt takes all of the machine's memory
+
+Build this, run it, and press Ctrl-C once, after about a second. **Set `STET_MEMORY=256M` unless
+you're ready to kill it.**
+
+```stet
+import sockets
+import tasks
+import ops/verifiers { Checks, Outcome, Step }
+
+fn restart(edit checks: Checks) -> Outcome {
+  _ = tasks.uncanceled(1m, () => tasks.sleep(7s))  // Work that has to finish.
+  checks.add("port answers", after: 1s, () => :ok)
+  :ok
+}
+
+fn main() {
+  (report, _) = sockets.until_signal([:int, :term], 1m, () => {
+    verifiers.run(() => [Step { name: "restart", action: restart }], attempt => {
+      _ = attempt.wait()
+      attempt.abort()
+    })
+  })
+
+  Console.print("{report}")
+}
+```
+
+**The right answer** is a report at 7 s, with the action as succeeded and the check as "never ran".
+README.md says to put work that has to finish inside one `tasks.uncanceled`, and NOTES.md says that
+the operator of a canceled runbook still ends the open attempt. Built inside this project, the
+program prints that report, and uses 1 MB.
+
+**What it did,** in three runs of three: from 7 s on, its memory grew by about 1.4 GB a second, and
+it printed nothing. I killed it at 4 GB. A second Ctrl-C ends it, with no report. A program like bug
+2's, left alone on a machine with 24 GB, had 22 GB and no report after ten minutes.
+
+- With `STET_MEMORY` at 256M or 2G, it fills that, logs 20 "Memory" stops, and then gives a report.
+- It needs an attempt with a check that's still open 5 s after the cancel. Holding it for 4 s, or
+  with no checks, is fine. A deadline and `tasks.cancel_when` set it off as a signal does.
+- It also happens if the operator spends 7 s on a rollback in `tasks.uncanceled`, even when every
+  check has passed, or if the action or the operator computes for 7 s after the cancel.
+- The package at 6434bcd, before `look_again`, ends at 7 s in 1 MB, though with bug 2's "it was
+  stopped". The ticket says that an operator that never asks sees no change.
+
+### Bug 2: 5 s after a cancel, healthy checks fail with "it was stopped"
+
+Run `tasks.limit_waits(100ms, () => verifiers.run(…))`, with a step whose check has a delay of 7 s
+and says `:ok`. The operator calls `tasks.uncanceled(1m, () => attempt.wait())`, and then completes
+the step, or aborts if that's refused. Set `STET_MEMORY=256M`, because of bug 1.
+
+**The right answer** is that the check passes at 7 s, and the step is completed. `wait`'s comment
+says that "the checks go on until the attempt does", and so does the test "the operator of a
+canceled runbook can still ask". Nothing in the program stops a check.
+
+**What it did:** the wait ended after 5 s, and the step couldn't be completed. The report had "check
+late: due at 7.000s, failed: it was stopped". This also happens at 6434bcd, which lacks bug 1.
+
+### Bug 3: a try's `tasks.uncanceled` work is cut off after 5 s, and nothing says so
+
+A check with no delay calls `tasks.uncanceled(1m, () => tasks.sleep(8s))`, which stands for work
+that has to finish, such as removing a test record. The operator aborts after 100 ms. The runbook
+isn't canceled.
+
+**The right answer** is that the sleep returns `:woke` after 8 s, and `run` returns then. README.md
+gives `tasks.uncanceled` as the way to get past the 5 s limit, and the test "a check that ignores
+its cancel can't answer for the next attempt" has a try hold off a cancel for a minute.
+
+**What it did:** the sleep returned `:canceled` after 5.1 s, with nothing in the report or on
+standard error to show it. With a time limit of 100 ms in place of the abort, it returned
+`:timed_out` after 5.1 s. So did the same work in the action of a runbook that such a try runs, and
+in a `runs.start` of a canceled runbook's action. An action's own work does get its 8 s.
+
+### Bug 4: after 20 panics in a second, the next one's message and place are lost
+
+One step registers 20 checks with no delay, as for 20 nodes, and each calls `panic("first bug")`.
+The operator calls `wait_for_all` and skips it. The next step's action calls `panic("second bug")`.
+
+**The right answer** has "second bug" and its place on standard error. README.md says that a panic's
+message and place go there, and the report only has "it panicked".
+
+**What it did,** in three runs of three: standard error had "first bug" 20 times, and nothing else,
+not even a line to say that a panic was left out. The same happens to a 21st check. With 19 checks,
+or 1.1 s between the steps, "second bug" is there.
+
+### For the owner to decide
+
+README.md or NOTES.md allows each of these, but they could hurt a user.
+
+1. **A blank reason loses the whole report.** `skip("")` at the second step ended the program with
+   exit code 101, and no record that the first step had run. A caller that passes on what a person
+   typed, without `Reason.of`, compiles with no warning.
+2. **Asking can remove a failure from the report.** A check that needs two passes is stopped in its
+   pause, and the operator's wait ends as `:failed`. After `look_again`, the report only has "tries
+   1 to 3: … passed". The ticket says that "the report still shows the failure", though of tries.
+3. **A check that polls in a plain loop loses its window.** With a window of 1 min and a time limit
+   of 1 s, a check looped around `tasks.sleep(100ms)` and ignored its result. Past the limit, it
+   went around 62 million times in 5 s, and then failed with "it panicked" after that one try.

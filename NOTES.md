@@ -1,10 +1,7 @@
 # Notes
 
 ## Open questions
-- Should asking the checks to look again cut a pause short? The request was that every check that
-  hasn't passed is tried "at once", but rules 1 and 10 forbid a try before the check's delay or its
-  pause has passed. The rules are kept, so such a check is tried as soon as they allow. Cutting a
-  pause short would mean changing rule 10, and passes in a row could then come with no time between.
+None.
 
 ## Rules that must always hold
 1. No check runs before its step's action has ended and its own delay has passed since.

@@ -1,0 +1,15 @@
+#!/bin/sh
+# Tests the package from a program that adds it. Stet holds an added package to limits that don't
+# apply inside this project, so the other tests can't show what a user gets after a cancel.
+
+. test/added/setup.sh
+
+# These have to fit in the least memory that Stet allows, with nothing on standard error.
+start ctrl_c 16M timeout --foreground --preserve-status -s INT -k 60 1 ./program slow_action
+quiet="slow_rollback late_asking"
+for name in $quiet; do start "$name" 16M timeout 60 ./program "$name"; done
+
+finish
+for name in ctrl_c $quiet; do
+  [ ! -s "$name.err" ] || give_up "$name" "Standard error should be empty."
+done

@@ -1,0 +1,117 @@
+// A user's program, which test/added.sh builds. It runs the case that it's given on the real clock,
+// and exits with 1 if the answer is wrong.
+
+import sockets
+import tasks
+import ops/verifiers { Attempt, CheckRecord, Checks, Outcome, Report, Step, Verdict }
+
+const refused = Outcome.failed("refused")
+
+// Runs one step, whose action succeeds, and prints the report.
+fn restart(act: scope fn(edit Checks), operate: scope fn(take Attempt)) -> Report {
+  report = verifiers.run(
+    () => [
+      Step {
+        name: "restart",
+        action: checks => {
+          act(edit checks)
+          :ok
+        },
+      },
+    ],
+    operate,
+  )
+
+  Console.print("{report}")
+  report
+}
+
+fn first_check(report: Report) -> CheckRecord { report.attempts[0].record.checks[0] }
+
+// A busy machine may wake a task late.
+fn is_about(time: Duration, due: Duration) -> Bool { due <= time < due + 1s }
+
+fn hold_off_cancel(time: Duration) -> tasks.WaitEnd {
+  tasks.uncanceled(forever, () => tasks.sleep(time))
+}
+
+fn wait_for(verdict: Verdict, attempt: Attempt) {
+  if tasks.uncanceled(forever, () => attempt.wait()) != verdict { panic("the verdict is wrong") }
+}
+
+fn complete_or_abort(take attempt: Attempt) {
+  if attempt.complete() is :refused(unverified) { unverified.abort() }
+}
+
+// Ctrl-C comes at 1 s.
+fn slow_action() -> Bool {
+  (report, signal) = sockets.until_signal(
+    [:int],
+    1m,
+    () => restart(
+      checks => {
+        _ = hold_off_cancel(7s)
+        checks.add("port answers", after: 1s, () => :ok)
+      },
+      attempt => {
+        _ = attempt.wait()
+        attempt.abort()
+      },
+    ),
+  )
+
+  signal is not none
+    and report.attempts[0].record.action.outcome is :ok
+    and is_about(report.attempts[0].ended_at, 7s)
+    and first_check(report).state == :failed("it was stopped")
+    and first_check(report).tries.is_empty()
+}
+
+fn slow_rollback() -> Bool {
+  report = tasks.limit_waits(
+    1s,
+    () => restart(
+      checks => checks.add("port answers", after: 0s, () => :ok),
+      attempt => {
+        wait_for(:passed, attempt)
+        _ = hold_off_cancel(7s)
+        complete_or_abort(attempt)
+      },
+    ),
+  )
+
+  report.conclusion is :completed and is_about(report.attempts[0].ended_at, 7s)
+}
+
+fn late_asking() -> Bool {
+  opens_at = Clock.monotonic() + 1s
+  report = tasks.limit_waits(
+    100ms,
+    () => restart(
+      checks => checks.add("port answers", after: 0s, () => {
+        if Clock.monotonic() < opens_at { refused } else { :ok }
+      }),
+      attempt => {
+        _ = hold_off_cancel(7s)
+        attempt.look_again()
+        wait_for(:failed, attempt)
+        attempt.abort()
+      },
+    ),
+  )
+
+  is_about(report.attempts[0].ended_at, 7s)
+    and first_check(report).state == :failed("refused")
+    and first_check(report).tries.map(each => each.outcome) == [some(refused)]
+}
+
+fn main() -> u8 {
+  is_right = match Env.args() {
+    ["slow_action"] => slow_action()
+    ["slow_rollback"] => slow_rollback()
+    ["late_asking"] => late_asking()
+    else => panic("there's no such case")
+  }
+
+  if is_right { 0 } else { 1 }
+}

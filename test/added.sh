@@ -4,6 +4,8 @@
 
 . test/added/setup.sh
 
+stet test --thorough
+
 # These have to fit in the least memory that Stet allows, with nothing on standard error.
 start ctrl_c 16M timeout --foreground --preserve-status -s INT -k 60 1 ./program slow_action
 quiet="slow_rollback late_asking"

@@ -1,0 +1,86 @@
+// Generated runbooks in simulated time, which has the same limits for an added package.
+
+import runs
+import runtime
+import sim
+
+// A check gets 5 s after a cancel, so some of these end before that, and some after.
+table Span | time: Duration {
+  instant  | 0s
+  short    | 2s
+  long     | 7s
+}
+
+data CheckPlan { delay: Span, takes: Span, passes: Bool, keeps_trying: Bool }
+
+type CheckPlans = List<CheckPlan> where it.size <= 3
+type Move = ask | stop | hold(Span) | wait
+type Moves = List<Move> where it.size <= 6
+type Cancel = deadline | other_task
+
+data Plan { cancel: Cancel, action_takes: Span, checks: CheckPlans, moves: Moves }
+
+const cancel_at = 1s
+
+fn run_and_cancel(cancel: Cancel, run: concurrent fn()) {
+  match cancel {
+    :deadline => tasks.limit_waits(cancel_at, run)
+    :other_task => tasks.cancel_when(run, () => { _ = tasks.sleep(cancel_at) })
+  }
+}
+
+fn register(plan: CheckPlan, edit checks: Checks) {
+  window = if plan.keeps_trying { forever } else { 0s }
+  checks.add("port answers", after: plan.delay.time, window, () => {
+    _ = tasks.sleep(plan.takes.time)
+    if plan.passes { :ok } else { refused }
+  })
+}
+
+fn make(move: Move, attempt: Attempt) {
+  match move {
+    :ask => attempt.look_again()
+    :stop => runs.stop_all()
+    :hold(span) => _ = hold_off_cancel(span.time)
+    :wait => expect tasks.uncanceled(forever, () => attempt.wait_for_all(1m)) is :passed | :failed
+  }
+}
+
+// The operator makes its moves, and then calls `last`.
+fn play(plan: Plan, last: concurrent fn(Attempt)) {
+  run_and_cancel(plan.cancel, () => {
+    _ = restart(
+      checks => {
+        _ = hold_off_cancel(plan.action_takes.time)
+        for check in plan.checks { register(check, edit checks) }
+      },
+      attempt => {
+        for move in plan.moves { make(move, attempt) }
+        last(attempt)
+        attempt.abort()
+      },
+    )
+  })
+}
+
+// What all tasks use meanwhile.
+data Cost { bytes: Int, steps: Int }
+
+fn cost_of_holding(time: Duration) -> Cost {
+  steps_before = steps_so_far()
+  bytes = sim.bytes_allocated(() => { _ = hold_off_cancel(time) })
+  Cost { bytes, steps: steps_so_far() - steps_before }
+}
+
+fn steps_so_far() -> Int { runtime.read(:test_steps) else panic("this isn't a test") }
+
+test "however long a canceled attempt stays open, it costs nothing more" (plan: Plan) {
+  sim.set_max_delay(0ms)
+  play(plan, attempt => {
+    _ = hold_off_cancel(10s)
+    before = attempt.record()
+    brief = cost_of_holding(1s)
+    long = cost_of_holding(24h)
+    expect long.bytes <= brief.bytes and long.steps <= brief.steps and attempt.record() == before
+  })
+}

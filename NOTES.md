@@ -22,6 +22,8 @@ None.
 12. Asking the checks to look again never repeats the action or starts a new attempt.
 13. Asking never removes or changes a try that has finished.
 14. A check never has two tries under way at once.
+15. However long an attempt stays open after a cancel, the package's memory and work don't grow
+    while it waits.
 
 ## Other rules
 - A step may have no checks. It can be completed as soon as its action has succeeded.

@@ -224,7 +224,7 @@ fn record_panic(step: Str, started_at: Elapsed, origin: MonotonicTime) {
 
 // Only a run can keep a check's function, so each attempt has one that keeps them all, in case the
 // operator asks them to look again.
-// allow(may-not-terminate): it only starts itself again once for each stop.
+// allow(may-not-terminate): it only starts itself again once for each `runs.stop_all`.
 fn start_keeper(checks: List<Check>, attempt: Size, origin: MonotonicTime, signals: Signals) {
   // Asking never repeats an action, or starts or ends an attempt.
   claim never uses perform
@@ -239,8 +239,9 @@ fn start_keeper(checks: List<Check>, attempt: Size, origin: MonotonicTime, signa
       }
     }),
     ending => {
-      // A stop of every run reaches this one too, and the operator may still ask after that.
-      if ending is not :panicked and Journal.open_id() == attempt {
+      // A stop of every run reaches this one too, and the operator may still ask after that. But
+      // once the runbook's cancel has reached the runs, each new one would end as soon as it began.
+      if ending is not :panicked and not tasks.is_canceled() and Journal.open_id() == attempt {
         _ = try_to(() => start_keeper(checks, attempt, origin, signals))
       }
     },

@@ -84,3 +84,13 @@ test "however long a canceled attempt stays open, it costs nothing more" (plan: 
     expect long.bytes <= brief.bytes and long.steps <= brief.steps and attempt.record() == before
   })
 }
+
+test "until the cancel reaches the runs, a check can still be asked again after a stop" {
+  sim.set_max_delay(0ms)
+  check = CheckPlan { delay: :instant, takes: :instant, passes: false, keeps_trying: false }
+  moves: Moves = [:hold(:short), :stop, :stop, :hold(:short), :ask, :wait]
+  play(
+    Plan { cancel: each(Cancel.all), action_takes: :instant, checks: [check], moves },
+    attempt => { expect attempt.record().checks[0].tries.size == 2 },
+  )
+}

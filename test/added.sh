@@ -11,6 +11,10 @@ start ctrl_c 16M timeout --foreground --preserve-status -s INT -k 60 1 ./program
 quiet="slow_rollback late_asking"
 for name in $quiet; do start "$name" 16M timeout 60 ./program "$name"; done
 
+# slow/memory.sh fills memory with tries instead.
+start full_memory 16M timeout 60 ./program full_memory
+start full_memory_asking 16M timeout 60 ./program full_memory asking
+
 finish
 for name in ctrl_c $quiet; do
   [ ! -s "$name.err" ] || give_up "$name" "Standard error should be empty."

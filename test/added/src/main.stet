@@ -105,11 +105,54 @@ fn late_asking() -> Bool {
     and first_check(report).tries.map(each => each.outcome) == [some(refused)]
 }
 
+fn has_panicked_with_its_tries(check: CheckRecord) -> Bool {
+  check.state == :failed("it panicked")
+    and check.tries.first()?.outcome == refused
+    and check.tries.all(each => each.outcome is not none)
+}
+
+// The tries themselves fill memory, at about a megabyte a second.
+fn many_tries(timeout: Duration) -> Bool {
+  report = restart(
+    checks => checks.add("port answers", after: 0s, window: 1h, pause: 1us, () => refused),
+    attempt => {
+      if attempt.wait(timeout) is not :failed { panic("the wait didn't end as failed") }
+      attempt.abort()
+    },
+  )
+
+  has_panicked_with_its_tries(first_check(report)) and report.attempts[0].ended_at < timeout
+}
+
+// The operator fills a limit of 16 MB at once, which Stet only enforces on the other tasks.
+fn full_memory(operate: scope fn(Attempt)) -> Bool {
+  report = restart(
+    checks => {
+      checks.add("port answers", after: 0s, window: 1h, pause: 10ms, () => refused)
+      checks.add("queue empty", after: 0s, pause: 1us, () => :failed("3 jobs are left"))
+    },
+    attempt => {
+      while attempt.record().checks.any(check => check.tries.is_empty()) { _ = tasks.sleep(1ms) }
+      ballast = List.filled(15_500_000, u8(1))
+      operate(attempt)
+      if attempt.wait_for_all() is not :failed { panic("the wait didn't end as failed") }
+      attempt.abort()
+      Console.print("held {ballast.count(byte => byte == 1)} bytes")
+    },
+  )
+
+  has_panicked_with_its_tries(first_check(report))
+}
+
 fn main() -> u8 {
   is_right = match Env.args() {
     ["slow_action"] => slow_action()
     ["slow_rollback"] => slow_rollback()
     ["late_asking"] => late_asking()
+    ["many_tries"] => many_tries(forever)
+    ["many_tries", "with_timeout"] => many_tries(90s)
+    ["full_memory"] => full_memory(_ => {})
+    ["full_memory", "asking"] => full_memory(attempt => attempt.look_again())
     else => panic("there's no such case")
   }
 

@@ -24,6 +24,7 @@ None.
 14. A check never has two tries under way at once.
 15. However long an attempt stays open after a cancel, the package's memory and work don't grow
     while it waits.
+16. An operator never goes on waiting for a check that nothing will try or finish.
 
 ## Other rules
 - A step may have no checks. It can be completed as soon as its action has succeeded.
@@ -68,8 +69,12 @@ None.
 - A check that's asked again has its latest result. A stop between tries isn't a try, so the report
   no longer shows that failure. If the attempt ends first, the result is discarded, or the check
   "never ran" if it has no tries at all.
+- If memory is too full for a check's task to record its own end, the check fails with "it panicked"
+  when the operator next waits, asks, reads the record or gives up, and that's its finish time. An
+  operator that's already waiting hears at once.
 - If memory runs out as a check is being restarted, it fails again with "it panicked". If it ran out
-  as the attempt's checks were being started or stopped, asking may do nothing in that attempt.
+  as the attempt's checks were being started, stopped or asked, asking may do nothing in that
+  attempt.
 - An action or a try that runs out of memory, or goes on trying to wait for 5 s after it's canceled,
   stopped or past its time limit, is reported as having panicked. So are all of an attempt's checks,
   if memory runs out as they're being started.

@@ -432,6 +432,27 @@ pub fn Ledger.has_unfinished_checks(self) -> Bool {
   @open is some(record) and record.checks.any(check => check.state is :waiting | :running)
 }
 
+// The ids of the checks that are waiting or running.
+pub fn Ledger.unfinished_checks(self) -> List<CheckId> {
+  claim every id: CheckId {
+    result.has(id) == (@check(id) is some(check) and is_live(check))
+  }
+
+  var ids = List<CheckId>()
+  record = @open else return ids
+  for index, check in record.checks {
+    invariant every id: CheckId {
+      ids.has(id) == (id.index < index and @check(id) is some(seen) and is_live(seen))
+    }
+
+    if check.state is :waiting | :running {
+      ids.push(CheckId { attempt: @ended.size, index, round: check.round })
+    }
+  }
+
+  ids
+}
+
 pub fn Ledger.report(self, steps: [Text], started_at: Moment) -> Report {
   require @open is none
   claim result.attempts == @ended and result.started_at == started_at

@@ -95,6 +95,7 @@ shared port Journal = Ledger {
   open_record,
   open_status,
   has_unfinished_checks,
+  unfinished_checks,
   start_try,
   finish_try,
   fail_unfinished_check,
@@ -114,6 +115,28 @@ fn Enrolled.add(edit self, take check: Registered) { @list.push(check) }
 fn Enrolled.clear(edit self) { @list.clear() }
 
 fn Enrolled.checks(self) -> List<Registered> { @list }
+
+// The runs that are trying checks. Once memory is full, a run can be ended at any point, and so can
+// any task that would record that for it. Only the operator's task is sure to go on, so it looks
+// here for checks that have lost their runs.
+shared port Crew = Shifts { enlist, is_at_work, has_news }
+
+// A check's latest run replaces the one before it, so this doesn't grow with attempts or rounds.
+type Shifts { by_index: Map<Size, Shift> = Map(), end_wakes_seen: Int = 0 }
+
+data Shift { id: CheckId, unit: tasks.UnitId }
+
+fn Shifts.enlist(edit self, shift: Shift) { @by_index[shift.id.index] = shift }
+
+fn Shifts.is_at_work(self, id: CheckId) -> Bool {
+  @by_index.get(id.index) is some(shift) and shift.id == id and not shift.unit.has_ended()
+}
+
+// Whether a run may have been lost since this was last called.
+fn Shifts.has_news(edit self) -> Bool {
+  end_wakes = tasks.end_wake_count()
+  replace(edit @end_wakes_seen, end_wakes) != end_wakes
+}
 
 // What an attempt's operator and its checks wake each other with. One wake of `attempt_ended`
 // cancels all of the checks.
@@ -135,7 +158,7 @@ pub fn run(steps: scope fn() -> List<Step>, operate: scope fn(take Attempt)) -> 
     uses Clock, tasks {
   started_at = Clock.now()
   origin = Clock.monotonic()
-  with Journal = Ledger.new(), Roster = Enrolled {} {
+  with Journal = Ledger.new(), Roster = Enrolled {}, Crew = Shifts {} {
     runs.scope(() => {
       runbook = steps()
       while Journal.next_position() is some(next) and runbook.get(next.step_index) is some(step) {
@@ -190,8 +213,27 @@ fn begin_attempt(step: Step, origin: MonotonicTime) -> Attempt {
     read_status: () => Journal.open_status(),
     has_unfinished_checks: () => Journal.has_unfinished_checks(),
     end: ending => Journal.end_attempt(ending, since(origin)),
+    fail_lost_checks: () => fail_lost_checks(origin, signals),
     signals,
   }
+}
+
+// Fails each check that nothing is left to try or finish.
+fn fail_lost_checks(origin: MonotonicTime, signals: Signals) {
+  // A check that has a run is left alone.
+  claim before Journal.fail_unfinished_check(failed, _, _) {
+    last Crew.is_at_work(asked) returned false and asked == failed
+  }
+
+  if not Crew.has_news() { return }
+  for id in Journal.unfinished_checks() {
+    if not Crew.is_at_work(id) {
+      Journal.fail_unfinished_check(id, "it panicked", since(origin))
+    }
+  }
+
+  // A run that's lost only wakes one of the tasks that are waiting.
+  signals.check_finished.wake_all()
 }
 
 // An action whose waits were canceled may say `:ok` with its work half done.
@@ -233,6 +275,8 @@ fn start_keeper(checks: List<Check>, attempt: Size, origin: MonotonicTime, signa
 
   _ = runs.start(
     () => tasks.cancel_on_wake(signals.attempt_ended, () => {
+      // It may be lost after a check's round has begun, and before that round has a run.
+      _ = signals.check_finished.wake_one_at_end()
       loop {
         signals.asked.wait()
         restart_failed(checks, attempt, origin, signals)
@@ -257,8 +301,8 @@ fn restart_failed(checks: [Check], attempt: Size, origin: MonotonicTime, signals
   }
 }
 
-// Starts a run, or returns false if that panics, as it does when memory runs out. The panic would
-// otherwise reach the operator that had asked or stopped the checks, and the report would be lost.
+// Starts or wakes a run, or returns false if that panics, as when memory runs out. The panic would
+// otherwise reach the operator that had asked or stopped the checks, and lose the report.
 // allow(may-not-terminate): starting a run returns at that run's first wait.
 fn try_to(start: concurrent nonblocking fn()) -> Bool {
   runs.call(start, () => {}) catch runs.Panicked(_) {
@@ -271,14 +315,16 @@ fn try_to(start: concurrent nonblocking fn()) -> Bool {
 
 // Starts the run for one round of a check.
 fn start_run(check: Check, id: CheckId, origin: MonotonicTime, signals: Signals) {
-  _ = runs.start(
-    () => tasks.cancel_on_wake(signals.attempt_ended, () => verify(check, id, origin)),
-    ending => {
-      why = if ending is :panicked { "it panicked" } else { "it was stopped" }
-      Journal.fail_unfinished_check(id, why, since(origin))
-      signals.check_finished.wake_all()
-    },
-  )
+  _ = runs.start(() => {
+    // The runtime makes this wake, so it comes however the run ends.
+    wake_if_lost = signals.check_finished.wake_one_at_end()
+    Crew.enlist(Shift { id, unit: tasks.current_unit() })
+
+    tasks.cancel_on_wake(signals.attempt_ended, () => verify(check, id, origin))
+    Journal.fail_unfinished_check(id, "it was stopped", since(origin))
+    signals.check_finished.wake_all()
+    wake_if_lost.cancel()
+  })
 }
 
 // Tries a check each time that the ledger allows, until it has no more tries to come.
@@ -379,6 +425,7 @@ pub unique type Attempt {
   read_status: later nonblocking fn() -> Status,
   has_unfinished_checks: later nonblocking fn() -> Bool,
   end: later nonblocking fn(Ending) -> Bool,
+  fail_lost_checks: later nonblocking fn(),
   signals: Signals,
 } must finish
 
@@ -386,7 +433,10 @@ pub unique type Attempt {
 pub type Completion = completed | refused(Attempt)
 
 // A copy of the attempt's record, as it stands now.
-pub fn Attempt.record(self) -> AttemptRecord { @read_record() }
+pub fn Attempt.record(self) -> AttemptRecord {
+  @fail_lost_checks()
+  @read_record()
+}
 
 // `pending` means that the wait's time ran out, and `canceled` that its task was canceled or is
 // past its deadline, so that waiting again won't help.
@@ -407,7 +457,12 @@ fn Attempt.wait_until(self, timeout: Duration, is_over: nonblocking fn() -> Bool
   // The wait below may end at once, and a loop around this mustn't starve the checks.
   give_way()
 
-  if not @signals.check_finished.wait_until(timeout, is_over) {
+  has_ended = @signals.check_finished.wait_until(timeout, () => {
+    @fail_lost_checks()
+    is_over()
+  })
+
+  if not has_ended {
     return if tasks.is_canceled() { :canceled } else { :pending }
   }
 
@@ -417,7 +472,10 @@ fn Attempt.wait_until(self, timeout: Duration, is_over: nonblocking fn() -> Bool
 // Asks the checks to look again, and doesn't wait. Each one that had failed is running from now on,
 // needs all of its passes afresh, and is tried as soon as its delay and its pause allow. The others
 // go on as they were.
-pub fn Attempt.look_again(self) uses tasks { @signals.asked.open() }
+pub fn Attempt.look_again(self) uses tasks {
+  @fail_lost_checks()
+  _ = try_to(() => @signals.asked.open())
+}
 
 // Completes the step, if its action succeeded and every check has passed. It doesn't wait.
 pub fn Attempt.complete(take self) -> Completion uses tasks {
@@ -436,6 +494,7 @@ pub fn Attempt.skip(take self, take reason: Reason) uses tasks { @give_up(:skipp
 pub fn Attempt.abort(take self) uses tasks { @give_up(:aborted) }
 
 fn Attempt.give_up(take self, ending: Ending) {
+  @fail_lost_checks()
   if not @end(ending) { panic("only completing an attempt can be refused") }
   @release()
 }

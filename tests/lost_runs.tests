@@ -1,5 +1,6 @@
 // Once memory is full, any of the package's tasks may be ended at any point, one after another.
 
+import sim
 import tasks
 import verifiers { Attempt, CheckRecord, Checks, Outcome, Report, Step, Verdict }
 
@@ -57,4 +58,62 @@ test "whichever tasks are lost, each wait ends, and no check is left unfinished"
 fn is_finished(check: CheckRecord) -> Bool {
   check.state is :passed | :failed("refused" | "it panicked")
     and check.tries.all(each => each.outcome is not none)
+}
+
+// The first try of "disk is mounted" panics at 1 s, and so does its run as it records that.
+fn with_the_disk_check_lost(operate: scope fn(take Attempt)) -> List<CheckRecord> {
+  sim.set_max_delay(0ms)
+  faults = "task_panic(Journal.finish_try, 1), task_panic(Journal.fail_unfinished_check, 1)"
+  simulate(replay: faults, () => run_step(operate).attempts[0].record.checks)
+}
+
+test "every task that waits hears of a lost check at once, and the other checks go on" {
+  began = Clock.monotonic()
+  checks = with_the_disk_check_lost(attempt => {
+    heard = tasks.map_index(4, n => {
+      verdict = if n % 2 == 0 { attempt.wait_for_all() } else { attempt.wait() }
+      "{verdict} at {Clock.monotonic() - began}"
+    })
+
+    expect heard == ["failed at 4s", "failed at 1s", "failed at 4s", "failed at 1s"]
+    attempt.abort()
+  })
+
+  expect checks.map(check => check.state) == [:failed("refused"), :failed("it panicked")]
+  expect checks.map(check => check.finished_at) == [some(4s), some(1s)]
+}
+
+test "an operator that never waits sees that it failed, and can ask it again" {
+  reads_record = each(false, true)
+  checks = with_the_disk_check_lost(attempt => {
+    _ = tasks.sleep(1m)
+    if reads_record {
+      expect attempt.record().checks[1].state == :failed("it panicked")
+    }
+
+    attempt.look_again()
+    _ = tasks.sleep(1m)
+    attempt.abort()
+  })
+
+  expect checks[1].state == :passed
+  expect checks[1].tries[0].outcome == :failed("it panicked")
+  expect checks[1].tries[0].finished_at == 1m
+}
+
+// Runs 1 and 2 are the checks', and run 3 keeps their functions. Each check's run has made one call
+// of `fail_unfinished_check` by the time of asking.
+test "a check fails if its new round gets no run, and the task that would record that is lost" {
+  faults = "task_panic(Runs.offer, 4), task_panic(Journal.fail_unfinished_check, 3)"
+  simulate(replay: faults, () => {
+    report = run_step(attempt => {
+      _ = tasks.sleep(1m)
+      attempt.look_again()
+      expect_failure_soon(timeout => attempt.wait_for_all(timeout))
+      attempt.abort()
+    })
+
+    check = report.attempts[0].record.checks[0]
+    expect check.round == 1 and check.state == :failed("it panicked")
+  })
 }

@@ -573,8 +573,7 @@ test "none does when the stop comes just as checks are due to start and to answe
   simulate(except: [:task_panic], () => stop_and_judge(checks, :short))
 }
 
-// The places are named, since a search also puts a second panic in the handler that records the
-// first. That handler runs none of a user's code, and nothing stands behind it.
+// The places are named, so that just one check panics. lost_runs.tests searches for the others.
 test "wherever a check's task panics, that check fails and its step isn't completed" {
   plan = CheckPlan { delay: :short, tries: [TryPlan { takes: :short, passes: true }] }
   place = each("Journal.start_try", "Witness.see", "Journal.finish_try")

@@ -15,6 +15,10 @@ for name in $quiet; do start "$name" 16M timeout 60 ./program "$name"; done
 start full_memory 16M timeout 60 ./program full_memory
 start full_memory_asking 16M timeout 60 ./program full_memory asking
 
+# Just where memory runs out differs from run to run.
+start long_failures 64M \
+  sh -c 'for _ in $(seq 30); do timeout 60 ./program long_failures || exit; done'
+
 finish
 for name in ctrl_c $quiet; do
   [ ! -s "$name.err" ] || give_up "$name" "Standard error should be empty."

@@ -144,6 +144,29 @@ fn full_memory(operate: scope fn(Attempt)) -> Bool {
   has_panicked_with_its_tries(first_check(report))
 }
 
+// Long failures fill memory in a moment, and the other checks' runs end after the attempt does.
+fn long_failures() -> Bool {
+  failure = "x".repeat(2_500_000)
+  report = verifiers.run(
+    () => [
+      Step {
+        name: "restart",
+        action: checks => {
+          checks.add("port answers", after: 0s, window: 1h, pause: 1us, () => :failed(failure))
+          for _ in 0..300 { checks.add("replica caught up", after: 1h, () => :ok) }
+          :ok
+        },
+      },
+    ],
+    attempt => {
+      _ = attempt.wait()
+      attempt.abort()
+    },
+  )
+
+  first_check(report).state == :failed("it panicked") and first_check(report).tries.size > 1
+}
+
 fn main() -> u8 {
   is_right = match Env.args() {
     ["slow_action"] => slow_action()
@@ -153,6 +176,7 @@ fn main() -> u8 {
     ["many_tries", "with_timeout"] => many_tries(90s)
     ["full_memory"] => full_memory(_ => {})
     ["full_memory", "asking"] => full_memory(attempt => attempt.look_again())
+    ["long_failures"] => long_failures()
     else => panic("there's no such case")
   }
 

@@ -2,8 +2,8 @@
 // the time, and runs nothing itself.
 
 import ./records {
-  Conclusion, Report, ActionRecord, AttemptRecord, CheckRecord, Delay, Elapsed, EndedAttempt,
-  Ending, Outcome, Policy, Position, Status, TryRecord,
+  Conclusion, Report, ActionRecord, AttemptRecord, CheckRecord, CheckState, Delay, Elapsed,
+  EndedAttempt, Ending, Outcome, Policy, Position, Status, TryRecord,
 }
 
 pub data Registered { name: Text, delay: Delay, policy: Policy = Policy {} }
@@ -98,8 +98,8 @@ pub type Ledger {
     }
   }
 
-  // An attempt that has ended never changes, so it has one ending.
-  claim every method {
+  // An attempt that has ended never changes, so it has one ending. The report gets it as it is.
+  claim every method except [take_report] {
     @ended.size >= old @ended.size and every at, attempt in old @ended { @ended[at] == attempt }
   }
 
@@ -381,23 +381,23 @@ pub fn Ledger.end_attempt(edit self, take ending: Ending, now: Elapsed) -> Bool 
     identical(self, old self)
   }
 
-  open = @open else panic("no attempt is open")
-  if ending is :completed and open.status() is not :passed { return false }
+  if ending is :completed and @open_status() is not :passed { return false }
 
-  record = AttemptRecord { ..open, checks: open.checks.map(cut_off) }
+  // The tries may have filled memory, so they're moved and not copied.
+  var record = @open.take() else panic("no attempt is open")
+  for edit check in record.checks { check.state = final_state(check) }
   @ended.push(EndedAttempt { record, ending, ended_at: now })
-  @open = none
   true
 }
 
 // What becomes of a check when its attempt ends. One that was stopped and then asked again may be
 // running with no tries.
-fn cut_off(check: CheckRecord) -> CheckRecord {
+fn final_state(check: CheckRecord) -> CheckState {
   match check.state {
-    :waiting => CheckRecord { ..check, state: :never_ran }
-    :running if check.tries.is_empty() => CheckRecord { ..check, state: :never_ran }
-    :running => CheckRecord { ..check, state: :discarded }
-    :passed | :failed(_) | :never_ran | :discarded => check
+    :waiting => :never_ran
+    :running if check.tries.is_empty() => :never_ran
+    :running => :discarded
+    :passed | :failed(_) | :never_ran | :discarded => check.state
   }
 }
 
@@ -453,13 +453,14 @@ pub fn Ledger.unfinished_checks(self) -> List<CheckId> {
   ids
 }
 
-pub fn Ledger.report(self, steps: [Text], started_at: Moment) -> Report {
+// Moves the attempts out of the ledger, since there may be no room for a copy of their tries.
+pub fn Ledger.take_report(edit self, steps: [Text], started_at: Moment) -> Report {
   require @open is none
-  claim result.attempts == @ended and result.started_at == started_at
+  claim result.attempts == old @ended and result.started_at == started_at
 
-  spec is_aborted = any attempt in @ended { attempt.ending is :aborted }
-  spec has_skips = any attempt in @ended { attempt.ending is :skipped(_) }
-  spec is_finished = every step in 0..steps.size { was_left_behind(@ended, step) }
+  spec is_aborted = any attempt in old @ended { attempt.ending is :aborted }
+  spec has_skips = any attempt in old @ended { attempt.ending is :skipped(_) }
+  spec is_finished = every step in 0..steps.size { was_left_behind(old @ended, step) }
   claim match result.conclusion {
     :completed => not is_aborted and is_finished and not has_skips
     :finished_with_skips => not is_aborted and is_finished and has_skips
@@ -469,7 +470,7 @@ pub fn Ledger.report(self, steps: [Text], started_at: Moment) -> Report {
 
   spec first_unreached = steps.size - result.not_reached.size
   claim first_unreached >= 0 and result.not_reached == steps[first_unreached..]
-  claim every step in 0..steps.size { was_attempted(@ended, step) == (step < first_unreached) }
+  claim every step in 0..steps.size { was_attempted(old @ended, step) == (step < first_unreached) }
 
   // Nobody is told that a runbook completed while one of its steps is unverified.
   claim if result.conclusion is :completed {
@@ -482,12 +483,8 @@ pub fn Ledger.report(self, steps: [Text], started_at: Moment) -> Report {
 
   proof steps_so_far(@ended, @ended.size)
   reached = if @ended.last() is some(last) { last.record.position.step_index + 1 } else { 0 }
-  Report {
-    started_at,
-    conclusion: @conclusion(steps.size),
-    attempts: @ended,
-    not_reached: steps[reached..],
-  }
+  conclusion = @conclusion(steps.size)
+  Report { started_at, conclusion, attempts: @ended.take(), not_reached: steps[reached..] }
 }
 
 fn Ledger.conclusion(self, step_count: Size) -> Conclusion {

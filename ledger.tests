@@ -23,7 +23,8 @@ test "a retry repeats a step, and completing or skipping it moves on" {
 }
 
 fn report_of(endings: [Ending]) -> Report {
-  after_endings(endings).report(["drain", "restart"], Moment.epoch())
+  var ledger = after_endings(endings)
+  ledger.take_report(["drain", "restart"], Moment.epoch())
 }
 
 test "nothing follows an abort" { expect after_endings([:aborted]).next_position() is none }

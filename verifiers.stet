@@ -101,7 +101,7 @@ shared port Journal = Ledger {
   fail_unfinished_check,
   begin_round,
   end_attempt,
-  report,
+  take_report,
 }
 
 // The checks that the latest action has registered so far. A panic destroys its `Checks`, and
@@ -159,7 +159,7 @@ pub fn run(steps: scope fn() -> List<Step>, operate: scope fn(take Attempt)) -> 
   started_at = Clock.now()
   origin = Clock.monotonic()
   with Journal = Ledger.new(), Roster = Enrolled {}, Crew = Shifts {} {
-    runs.scope(() => {
+    names = runs.scope(() => {
       runbook = steps()
       while Journal.next_position() is some(next) and runbook.get(next.step_index) is some(step) {
         give_way()
@@ -167,8 +167,10 @@ pub fn run(steps: scope fn() -> List<Step>, operate: scope fn(take Attempt)) -> 
         operate(begin_attempt(step, origin))
       }
 
-      Journal.report(runbook.map(step => step.name), started_at)
+      runbook.map(step => step.name)
     })
+
+    Journal.take_report(names, started_at)
   }
 }
 
@@ -181,6 +183,9 @@ fn give_way() {
 fn begin_attempt(step: Step, origin: MonotonicTime) -> Attempt {
   // However the action ends, the ledger hears of its attempt.
   claim Journal.open_attempt returned _ or record_panic returned _
+
+  // No attempt can empty the ledger.
+  claim never uses Journal.take_report
 
   signals = Signals.new()
   Roster.clear()

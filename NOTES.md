@@ -80,6 +80,9 @@ None.
   if memory runs out as they're being started.
 - An action that ignores its cancel can be ended in that way. One `tasks.uncanceled` around all of
   the work that has to finish holds the cancel off.
+- A try can only hold off a cancel, a stop or its time limit for 5 s, and checks are stopped 5 s
+  after the runbook's cancel (README.md, Limits). The rules here about holding off are subject to
+  that. A program that's built inside this project doesn't have the limit, so test/added/ tests it.
 - `checks.add` is an effect. It can't be called in a `pure`, `readonly` or stored function or an
   `atomic` block, and a caller's `claim never panics` or `claim terminates` can't be proved across
   it. A helper's `uses` list needn't name it.

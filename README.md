@@ -157,9 +157,20 @@ was asked again, and `earlier_tries` is how many tries it had the last time.
 - A panic in a shared value's `edit` method or in an `atomic` block ends any Stet program, even from
   an action or a check, and so there's no report.
 - An action that goes on trying to wait for 5 s after a cancel is ended, and reported as having
-  panicked. Put work that has to finish inside one `tasks.uncanceled`.
+  panicked. Put an action's work that has to finish inside one `tasks.uncanceled`.
 - So is a try that goes on trying to wait for 5 s past its time limit, and its check then fails at
   once. A time limit only ends waits, so a try that computes or blocks runs to its end.
+- **Checks get at most 5 s past a cancel or a deadline, whatever you do inside the runbook to hold
+  it off.** Stet sets this limit on an added package's background work, which includes any
+  `runs.start` inside the runbook. Actions and the operator don't have it.
+  - A try's `tasks.uncanceled` work is cut off 5 s after its attempt ends, its time limit or a
+    deadline of its own passes, it's stopped or the runbook is canceled. Only the result of its
+    wait says so. If work such as removing a test record may take longer, leave it to the operator,
+    or do it after `run` returns.
+  - 5 s after the runbook is canceled, each unfinished check is stopped, and fails with "it was
+    stopped" unless its try gives another failure. From then on no try starts, and `look_again`
+    does nothing. For checks to outlast a cancel, put `tasks.uncanceled` around the whole call of
+    `run`. The runbook then never hears of the cancel, so it's up to your operator to abort.
 - Every try is kept, so a long window with a short pause takes memory: about 130 MB for a million
   tries with short failures. If memory runs out, the check is reported as having panicked.
 - `checks.add` records the check at once, so that a panic can't lose it. It needs no port, but can't

@@ -59,7 +59,8 @@ claim never uses Journal.finish_try except [run_if_allowed]
 // followed by another only if that would be due within `window` of when the first was.
 //
 // A try is canceled at `time_limit`, and has then failed with "it timed out". If one panics or is
-// stopped, the check has failed, and the runbook goes on.
+// stopped, the check has failed, and the runbook goes on. A try can hold off a cancel for 5 s at
+// most, even with `tasks.uncanceled`.
 pub fn Checks.add(
   edit self,
   take name: Text,
@@ -448,7 +449,7 @@ pub fn Attempt.record(self) -> AttemptRecord {
 pub type Verdict = passed | failed | pending | canceled
 
 // Waits until every check has passed, or the action or a check has failed. However this ends, the
-// checks go on until the attempt does.
+// checks go on until the attempt does, or until 5 s after the runbook is canceled.
 pub fn Attempt.wait(self, timeout: Duration = forever) -> Verdict uses tasks {
   @wait_until(timeout, () => @read_status() is not :pending)
 }
@@ -476,7 +477,7 @@ fn Attempt.wait_until(self, timeout: Duration, is_over: nonblocking fn() -> Bool
 
 // Asks the checks to look again, and doesn't wait. Each one that had failed is running from now on,
 // needs all of its passes afresh, and is tried as soon as its delay and its pause allow. The others
-// go on as they were.
+// go on as they were. From 5 s after the runbook is canceled, this does nothing.
 pub fn Attempt.look_again(self) uses tasks {
   @fail_lost_checks()
   _ = try_to(() => @signals.asked.open())

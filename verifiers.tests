@@ -282,6 +282,7 @@ test "a retry drops a waiting check, and discards a running one's result" {
   expect states(report) == [[:discarded, :never_ran], [:passed, :passed]]
 }
 
+// These two hold off a cancel for longer than the 5 s that a try gets once the package is added.
 test "a check that ignores its cancel can't answer for the next attempt" {
   sim.set_max_delay(0ms)
   report = run(

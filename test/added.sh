@@ -8,7 +8,7 @@ stet test --thorough
 
 # These have to fit in the least memory that Stet allows, with nothing on standard error.
 start ctrl_c 16M timeout --foreground --preserve-status -s INT -k 60 1 ./program slow_action
-quiet="slow_rollback late_asking"
+quiet="slow_rollback late_asking slow_try_at_abort slow_try_at_limit timely_check late_check"
 for name in $quiet; do start "$name" 16M timeout 60 ./program "$name"; done
 
 # slow/memory.sh fills memory with tries instead.

@@ -387,7 +387,8 @@ test "several tasks can ask and wait at once, and their deadlines don't reach th
   expect Calls.times("port") == [0s, 10s] and report.conclusion == :completed
 }
 
-test "the operator of a canceled runbook can still ask, since the checks go on until it's done" {
+// An added package's checks are stopped 5 s after the cancel, as test/added/ shows.
+test "inside this project, a canceled runbook's checks go on, and its operator can still ask" {
   report = tasks.limit_waits(1s, () => restart(disk_and_port, attempt => {
     tasks.uncanceled(1h, () => {
       ask_at(40s, attempt)

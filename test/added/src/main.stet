@@ -105,6 +105,62 @@ fn late_asking() -> Bool {
     and first_check(report).tries.map(each => each.outcome) == [some(refused)]
 }
 
+// It's cut off 5 s after it's canceled.
+fn remove_test_record() -> Outcome {
+  if hold_off_cancel(8s) is :woke { panic("the work wasn't cut off") }
+  :ok
+}
+
+fn slow_try_at_abort() -> Bool {
+  began = Clock.monotonic()
+  report = restart(
+    checks => checks.add("writes work", after: 0s, remove_test_record),
+    attempt => {
+      _ = attempt.wait(100ms)
+      attempt.abort()
+    },
+  )
+
+  first_check(report).state is :discarded and is_about(Clock.monotonic() - began, 5.1s)
+}
+
+fn slow_try_at_limit() -> Bool {
+  report = restart(
+    checks => checks.add("writes work", after: 0s, time_limit: 100ms, remove_test_record),
+    attempt => {
+      wait_for(:failed, attempt)
+      attempt.abort()
+    },
+  )
+
+  first_check(report).state == :failed("it timed out")
+    and is_about(report.attempts[0].ended_at, 5.1s)
+}
+
+fn verify_after(delay: verifiers.Delay) -> Report {
+  restart(
+    checks => checks.add("port answers", after: delay, () => :ok),
+    attempt => {
+      _ = tasks.uncanceled(forever, () => attempt.wait())
+      complete_or_abort(attempt)
+    },
+  )
+}
+
+fn timely_check() -> Bool {
+  report = tasks.limit_waits(100ms, () => verify_after(4s))
+  report.conclusion is :completed and is_about(report.attempts[0].ended_at, 4s)
+}
+
+// The deadline's 100 ms begin just before the runbook's clock does.
+fn late_check() -> Bool {
+  report = tasks.limit_waits(100ms, () => verify_after(7s))
+  report.conclusion is :aborted
+    and is_about(report.attempts[0].ended_at, 5s)
+    and first_check(report).state == :failed("it was stopped")
+    and first_check(report).tries.is_empty()
+}
+
 fn has_panicked_with_its_tries(check: CheckRecord) -> Bool {
   check.state == :failed("it panicked")
     and check.tries.first()?.outcome == refused
@@ -172,6 +228,10 @@ fn main() -> u8 {
     ["slow_action"] => slow_action()
     ["slow_rollback"] => slow_rollback()
     ["late_asking"] => late_asking()
+    ["slow_try_at_abort"] => slow_try_at_abort()
+    ["slow_try_at_limit"] => slow_try_at_limit()
+    ["timely_check"] => timely_check()
+    ["late_check"] => late_check()
     ["many_tries"] => many_tries(forever)
     ["many_tries", "with_timeout"] => many_tries(90s)
     ["full_memory"] => full_memory(_ => {})

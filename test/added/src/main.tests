@@ -94,3 +94,88 @@ test "until the cancel reaches the runs, a check can still be asked again after 
     attempt => { expect attempt.record().checks[0].tries.size == 2 },
   )
 }
+
+// Holds off any cancel for as long as it can, and fails with the time that it got.
+fn hold_on() -> Outcome {
+  began = Clock.monotonic()
+  for _ in 0..2 { _ = hold_off_cancel(1h) }
+  :failed("{Clock.monotonic() - began}")
+}
+
+type Interruption = runbook_canceled | attempt_ended | stopped | time_limit | own_deadline
+
+test "a try gets 5 s past any cancel or deadline, however it holds that off" {
+  sim.set_max_delay(0ms)
+  cause = each(Interruption.all)
+  began = Clock.monotonic()
+  _ = tasks.limit_waits(
+    if cause is :runbook_canceled { 1s } else { forever },
+    () => restart(
+      checks => checks.add(
+        "writes work",
+        after: 0s,
+        time_limit: if cause is :time_limit { 1s } else { none },
+        () => tasks.limit_waits(if cause is :own_deadline { 1s } else { forever }, hold_on),
+      ),
+      attempt => {
+        _ = hold_off_cancel(1s)
+        if cause is :stopped { runs.stop_all() }
+        if cause is not :attempt_ended { wait_for(:failed, attempt) }
+        attempt.abort()
+      },
+    ),
+  )
+
+  expect Clock.monotonic() - began == 6s
+}
+
+test "so does a run that a canceled runbook's action has started" {
+  sim.set_max_delay(0ms)
+  run_and_cancel(each(Cancel.all), () => {
+    _ = restart(
+      _ => {
+        _ = runs.start(() => { expect hold_on() == :failed("6s") })
+      },
+      attempt => {
+        _ = hold_off_cancel(1m)
+        attempt.abort()
+      },
+    )
+  })
+}
+
+test "5 s after a cancel, every check has passed or failed, and no try starts later" (plan: Plan) {
+  sim.set_max_delay(0ms)
+  play(plan, attempt => {
+    _ = hold_off_cancel(5s + cancel_at + 1ms)
+    attempt.look_again()
+    for check in attempt.record().checks {
+      expect check.state is :passed | :failed(_)
+      expect check.tries.all(each => each.started_at <= cancel_at + 5s)
+    }
+  })
+}
+
+// README.md gives these two ways around the limit.
+
+test "the operator's own work gets all of its time, after the attempt has ended too" {
+  sim.set_max_delay(0ms)
+  _ = tasks.limit_waits(
+    1s,
+    () => restart(
+      checks => checks.add("writes work", after: 0s, hold_on),
+      attempt => {
+        _ = attempt.wait()
+        attempt.abort()
+        expect hold_off_cancel(1m) is :woke
+      },
+    ),
+  )
+}
+
+test "checks outlast a cancel that's held off around the whole runbook" {
+  sim.set_max_delay(0ms)
+  run_and_cancel(each(Cancel.all), () => {
+    expect tasks.uncanceled(forever, () => verify_after(1m)).conclusion == :completed
+  })
+}

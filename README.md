@@ -64,8 +64,8 @@ and reported as `discarded` whatever they go on to say. A canceled check's sleep
 one that polls should stop when `tasks.sleep` doesn't return `:woke`.
 
 An action or a check that panics has failed, with "it panicked", and the runbook goes on. The
-panic's message and place go to standard error. The checks that a failed action had registered are
-reported as `never_ran`.
+panic's message and place go to standard error, for up to 20 panics a second (see Limits). The
+checks that a failed action had registered are reported as `never_ran`.
 
 A `Report` is plain data (records.stet), and prints as text. Its times are measured from the
 runbook's start. demo/main.stet is a longer example, with a hung check, retries and a skip. To build
@@ -156,6 +156,25 @@ was asked again, and `earlier_tries` is how many tries it had the last time.
   Nothing more starts, and there's no report.
 - A panic in a shared value's `edit` method or in an `atomic` block ends any Stet program, even from
   an action or a check, and so there's no report.
+- **Stet logs at most 20 panics a second,** for the whole program, and doesn't say that it has left
+  any out. The report still has each as "it panicked". The package has no access to the log, so it
+  can't add them. To be sure of a message, run the action's or check's work in this, which puts it
+  in the report:
+
+  ```stet
+  import runtime
+  import tasks
+
+  fn explained(work: concurrent fn() -> Outcome) -> Outcome {
+    tasks.isolated(work) catch tasks.StopReport(_) {
+      stop = runtime.last_stop() else return :failed("it panicked")
+      :failed("{stop.kind} at {stop.file}:{stop.line}: {stop.message}")
+    }
+  }
+  ```
+
+  The panic is then an ordinary failure, so a check with a window tries again. An action has to call
+  `checks.add` outside `work`.
 - An action that goes on trying to wait for 5 s after a cancel is ended, and reported as having
   panicked. Put an action's work that has to finish inside one `tasks.uncanceled`.
 - So is a try that goes on trying to wait for 5 s past its time limit, and its check then fails at

@@ -19,7 +19,17 @@ start full_memory_asking 16M timeout 60 ./program full_memory asking
 start long_failures 64M \
   sh -c 'for _ in $(seq 30); do timeout 60 ./program long_failures || exit; done'
 
+# Stet's count of panics starts again as each second does, which can fall within one of these two.
+start many_panics 16M timeout 60 sh -c './program many_panics && ./program many_panics'
+start explained 16M timeout 60 ./program many_panics explained
+
 finish
 for name in ctrl_c $quiet; do
   [ ! -s "$name.err" ] || give_up "$name" "Standard error should be empty."
 done
+
+[ "$(grep -c 'main.stet:[0-9]* "first bug"' many_panics.err)" = 40 ] &&
+  [ "$(grep -c '"second bug"' many_panics.err)" -lt 2 ] ||
+  give_up many_panics "Standard error should have a second's first 20 panics, and no other."
+grep -q 'failed: Panic at src/main.stet:[1-9][0-9]*: second bug$' explained.out ||
+  give_up explained "The report should have the panic's message and place."

@@ -1,6 +1,6 @@
 #!/bin/sh
 # An action's panic, on the real runtime. The program has to go on to its report, and the panic's
-# message and place have to reach standard error.
+# message and place have to reach standard error, since it's among a second's first 20.
 
 set -eu
 mkdir -p tmp

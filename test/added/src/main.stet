@@ -1,6 +1,7 @@
 // A user's program, which test/added.sh builds. It runs the case that it's given on the real clock,
 // and exits with 1 if the answer is wrong.
 
+import runtime
 import sockets
 import tasks
 import ops/verifiers { Attempt, CheckRecord, Checks, Outcome, Report, Step, Verdict }
@@ -223,6 +224,44 @@ fn long_failures() -> Bool {
   first_check(report).state == :failed("it panicked") and first_check(report).tries.size > 1
 }
 
+// Twenty checks panic, and the next step's action follows at once.
+fn after_twenty_panics(action: scope fn() -> Outcome, why: Str) -> Bool {
+  report = verifiers.run(
+    () => [
+      Step {
+        name: "restart",
+        action: checks => {
+          for _ in 0..20 {
+            checks.add("port answers", after: 0s, () => panic("first bug"))
+          }
+
+          :ok
+        },
+      },
+      Step { name: "undrain", action: _ => action() },
+    ],
+    attempt => {
+      _ = attempt.wait_for_all()
+      attempt.skip("done by hand")
+    },
+  )
+
+  Console.print("{report}")
+  report.attempts[0].record.checks.count(check => check.state == :failed("it panicked")) == 20
+    and report.attempts[1].record.action.outcome is :failed(given)
+    and given.starts_with(why)
+}
+
+fn undrain() -> Outcome { panic("second bug") }
+
+// README.md shows this.
+fn explained(work: concurrent fn() -> Outcome) -> Outcome {
+  tasks.isolated(work) catch tasks.StopReport(_) {
+    stop = runtime.last_stop() else return :failed("it panicked")
+    :failed("{stop.kind} at {stop.file}:{stop.line}: {stop.message}")
+  }
+}
+
 fn main() -> u8 {
   is_right = match Env.args() {
     ["slow_action"] => slow_action()
@@ -237,6 +276,8 @@ fn main() -> u8 {
     ["full_memory"] => full_memory(_ => {})
     ["full_memory", "asking"] => full_memory(attempt => attempt.look_again())
     ["long_failures"] => long_failures()
+    ["many_panics"] => after_twenty_panics(undrain, "it panicked")
+    ["many_panics", "explained"] => after_twenty_panics(() => explained(undrain), "Panic at ")
     else => panic("there's no such case")
   }
 

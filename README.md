@@ -190,8 +190,12 @@ was asked again, and `earlier_tries` is how many tries it had the last time.
     stopped" unless its try gives another failure. From then on no try starts, and `look_again`
     does nothing. For checks to outlast a cancel, put `tasks.uncanceled` around the whole call of
     `run`. The runbook then never hears of the cancel, so it's up to your operator to abort.
-- Every try is kept, so a long window with a short pause takes memory: about 130 MB for a million
-  tries with short failures. If memory runs out, the check is reported as having panicked.
+- Every try is kept, so a long window with a short pause takes memory: about 75 MB for a million
+  tries with short failures. If memory runs out, the check is reported as having panicked, and your
+  operator's wait ends. Making the report copies no try, but `record()` copies them all.
+- A full memory can still cost you the report if it ends your operator. Stet doesn't do that to
+  `main`, but may if you call `run` inside `tasks.isolated`, a worker or a request. Your own
+  `runs.stop_all()` may panic then too.
 - `checks.add` records the check at once, so that a panic can't lose it. It needs no port, but can't
   be called in a `pure`, `readonly` or stored function, or in an `atomic` block.
 - Work that an action or a check starts with `runs.start` is no part of it. It outlasts the attempt,
@@ -223,9 +227,10 @@ steps and each result. Whatever it's told, and in whatever order:
   action failed.
 - A step can be completed exactly when its action succeeded and every check of that attempt passed.
 - An attempt has failed exactly when its action or a check has. One that's pending always has a
-  check that's recorded as waiting or running.
+  check that's recorded as waiting or running, and the ledger can list exactly those.
 - Once an attempt has ended, no try of its checks is allowed, and their results change nothing.
-- An attempt that has ended has one ending, and its record never changes.
+- An attempt that has ended has one ending, and its record never changes. Only making the report
+  takes it out of the ledger.
 - Attempts follow the steps' order, and none follows an abort.
 - An attempt's end, and a check's or a try's start and finish, are recorded as the times that the
   ledger was given. Every check that passed or failed has a finish, and no other does.
@@ -241,7 +246,9 @@ Of the code that feeds the ledger (verifiers.stet):
   panicked. One that's opened after a panic has the failure "it panicked", so the ledger never lets
   it be completed, or lets its checks run.
 - The task that restarts failed checks never calls an action, or opens or ends an attempt. That
-  `look_again` does nothing but wake that task is only tested.
+  `look_again` doesn't either is only tested.
+- The operator's task fails a check as lost only after it's told that the check has no task. That
+  it's told the truth is only tested.
 - A try runs exactly when the ledger allows it, and once each time. The ledger is asked with a time
   from the clock, and the package doesn't sleep or wait for a task between the answer and the try's
   start.
@@ -277,11 +284,14 @@ blank reason are checked at run time, and panic.
 - Running the step that the ledger names next, and ending an attempt as the operator asked.
 - That what runs for a check is the function that was registered, called once for each try.
 - Starting each try once it's due, and canceling it at its time limit or when its attempt ends.
-- Failing a check that panics or is stopped, and going on with the runbook.
+- Failing a check that panics, is stopped or loses its task to a full memory, and going on with the
+  runbook.
+- That the report is made once, at the end, and copies no try.
 - That `look_again` doesn't wait, reaches every check, even after a stop, and gets each failed one
   tried again, and that no call of a check's function overlaps another.
 - Waking an operator that waits, and what `wait` and `wait_for_all` return.
 - What a canceled runbook does, and that a direct cancel arrives even if your code never waits.
+- That an attempt which stays open after a cancel takes no more memory or work as it waits.
 - That an action's panic ends nothing but the action, and that its record has the right times and
   checks.
 - What a panic in the operator or the list of steps does, and a runbook that's run inside another.
@@ -291,3 +301,7 @@ Generated runbooks and operators run under many orders of tasks, and each state,
 and conclusion is compared with what the actions and checks saw (tests/rules.tests). test/large.stet
 runs 20,000 steps, 20,000 checks, 20,000 tries and 20,000 requests to look again on the real clock.
 test/panic.sh has an action panic there, and test/time_limits.stet has tries run out of time.
+
+The 5 s limit on checks only applies once the package is added, so test/added.sh adds it to the
+program in test/added/, and tests cancels, a full memory and many panics there. slow/memory.sh fills
+that program's memory with tries, and is run by hand.

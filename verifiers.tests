@@ -1,13 +1,8 @@
 import sim
-
-// Stands for the machines that a runbook works on, and notes all that is done to them.
-shared port Site = Diary { note, lines }
-
-type Diary { entries: List<Text> = [] }
-
-fn Diary.note(edit self, line: Str) { @entries.push(line) }
-
-fn Diary.lines(self) -> List<Text> { @entries }
+import ./tests/helpers {
+  Diary, Site, complete_now_or_abort, complete_or_abort, first_check, hold_off_cancel,
+  ignore_every_cancel, panic_if_canceled, run_check, run_step, stop_checks_after,
+}
 
 with Site = Diary {}
 
@@ -23,11 +18,6 @@ fn plain_step(name: Str, outcome: Outcome = :ok) -> Step {
 }
 
 fn three_steps() -> List<Step> { ["drain", "restart", "switch"].map(name => plain_step(name)) }
-
-fn complete_or_abort(take attempt: Attempt) {
-  _ = attempt.wait()
-  if attempt.complete() is :refused(unverified) { unverified.abort() }
-}
 
 fn endings(report: Report) -> List<Ending> { report.attempts.map(attempt => attempt.ending) }
 
@@ -143,19 +133,11 @@ test "a delay may be zero, but not negative" {
 test "registering a check with a negative delay panics" {
   sim.allow_panics(1)
   delay = each(-1us, -1h)
-  report = run(
-    () => [
-      Step {
-        name: "drain",
-        action: checks => {
-          checks.add("port", after: delay, () => :ok)
-          Site.note("registered")
-          :ok
-        },
-      },
-    ],
-    complete_or_abort,
-  )
+  report = run_step(checks => {
+    checks.add("port", after: delay, () => :ok)
+    Site.note("registered")
+    :ok
+  }, complete_or_abort)
 
   record = report.attempts[0].record
   expect record.action.outcome == :failed("it panicked") and record.checks.is_empty()
@@ -207,7 +189,7 @@ test "a delay is kept exactly, and neither a check nor a wait has a time limit o
     },
   )
 
-  check = report.attempts[0].record.checks[0]
+  check = first_check(report)
   expect check.delay == delay and check.earliest == 2s + delay
   expect check.started_at is some(start) and check.earliest <= start <= check.earliest + 1ms
 }
@@ -285,25 +267,17 @@ test "a retry drops a waiting check, and discards a running one's result" {
 // These two hold off a cancel for longer than the 5 s that a try gets once the package is added.
 test "a check that ignores its cancel can't answer for the next attempt" {
   sim.set_max_delay(0ms)
-  report = run(
-    () => [
-      Step {
-        name: "restart",
-        action: checks => {
-          is_first = Site.lines().is_empty()
-          Site.note("restart")
-          checks.add("port", after: 0s, () => {
-            _ = tasks.uncanceled(1h, () => tasks.sleep(1m))
-            Site.note("answered")
-            if is_first { :ok } else { :failed("refused") }
-          })
+  report = run_step(checks => {
+    is_first = Site.lines().is_empty()
+    Site.note("restart")
+    checks.add("port", after: 0s, () => {
+      hold_off_cancel(1m)
+      Site.note("answered")
+      if is_first { :ok } else { :failed("refused") }
+    })
 
-          :ok
-        },
-      },
-    ],
-    retry_once_after_10s,
-  )
+    :ok
+  }, retry_once_after_10s)
 
   expect Site.lines() == ["restart", "restart", "answered", "answered"]
   expect states(report) == [[:discarded], [:failed("refused")]]
@@ -313,13 +287,11 @@ test "a check that ignores its cancel can't answer for the next attempt" {
 test "run returns only once a check that ignores its cancel has ended" {
   sim.set_max_delay(0ms)
   began = Clock.monotonic()
-  report = run(
-    () => [
-      step_checked_by(() => {
-        _ = tasks.uncanceled(1h, () => tasks.sleep(1m))
-        :ok
-      }),
-    ],
+  report = run_check(
+    () => {
+      hold_off_cancel(1m)
+      :ok
+    },
     attempt => {
       _ = attempt.wait(10s)
       attempt.skip("not needed")
@@ -333,17 +305,12 @@ test "run returns only once a check that ignores its cancel has ended" {
 test "a check that panics has failed, and the others go on" {
   sim.allow_panics(1)
   delay = each(0s, 5s)
-  report = run(
-    () => [
-      Step {
-        name: "restart",
-        action: checks => {
-          checks.add("broken", after: delay, () => panic("a bug in the check"))
-          checks.add("sound", after: 10s, () => :ok)
-          :ok
-        },
-      },
-    ],
+  report = run_step(
+    checks => {
+      checks.add("broken", after: delay, () => panic("a bug in the check"))
+      checks.add("sound", after: 10s, () => :ok)
+      :ok
+    },
     attempt => {
       expect attempt.wait() == :failed
       _ = tasks.sleep(1m)
@@ -429,18 +396,10 @@ test "after a cancel the open attempt can be completed, and no other step starts
 test "an action that holds off a cancel until it's done has succeeded" {
   report = tasks.limit_waits(
     1s,
-    () => run(
-      () => [
-        Step {
-          name: "drain",
-          action: _ => {
-            _ = tasks.uncanceled(1m, () => tasks.sleep(2s))
-            :ok
-          },
-        },
-      ],
-      complete_or_abort,
-    ),
+    () => run_step(_ => {
+      hold_off_cancel(2s)
+      :ok
+    }, complete_or_abort),
   )
 
   expect endings(report) == [:completed]
@@ -448,10 +407,8 @@ test "an action that holds off a cancel until it's done has succeeded" {
 
 test "a canceled runbook keeps its report, even if a check panics as it's canceled" {
   sim.allow_panics(1)
-  (report, _) = tasks.race(
-    () => run(() => [step_checked_by(panic_if_canceled)], complete_or_abort),
-    () => tasks.sleep(1m),
-  )
+  (report, _) =
+    tasks.race(() => run_check(panic_if_canceled, complete_or_abort), () => tasks.sleep(1m))
 
   expect states(report) == [[:discarded]] and report.conclusion == :aborted
 }
@@ -530,20 +487,14 @@ test "a check whose task is stopped before it starts has failed, so nobody waits
   expect states(report) == [[:failed("it was stopped")]] and Site.lines().is_empty()
 }
 
-fn stop_checks_after_100ms(take attempt: Attempt) {
-  _ = attempt.wait(100ms)
-  runs.stop_all()
-  complete_or_abort(attempt)
-}
-
 test "a check that's stopped as it runs has failed, whatever it says" {
   sim.set_max_delay(0ms)
   outcome = each(Outcome.ok, Outcome.failed("no answer"))
   probes = [Probe { name: "port", delay: 0s, takes: 1s, outcome }]
-  report = run(() => [checked_step(probes)], stop_checks_after_100ms)
+  report = run(() => [checked_step(probes)], attempt => stop_checks_after(100ms, attempt))
 
   expect states(report) == [[:failed(if outcome is :failed(why) { why } else { "it was stopped" })]]
-  expect report.attempts[0].record.checks[0].finished_at == 2.1s
+  expect first_check(report).finished_at == 2.1s
   expect endings(report) == [:aborted]
 }
 
@@ -559,26 +510,20 @@ fn step_checked_by(take probe: later fn() -> Outcome) -> Step {
 }
 
 test "a check that's stopped has failed, even if it never notices" {
-  report = run(
-    () => [
-      step_checked_by(() => {
-        _ = tasks.uncanceled(1m, () => tasks.sleep(1s))
-        :ok
-      }),
-    ],
-    stop_checks_after_100ms,
+  report = run_check(
+    () => {
+      hold_off_cancel(1s)
+      :ok
+    },
+    attempt => stop_checks_after(100ms, attempt),
   )
 
   expect states(report) == [[:failed("it was stopped")]] and endings(report) == [:aborted]
 }
 
-fn panic_if_canceled() -> Outcome {
-  if tasks.sleep(1h) is :woke { :ok } else { panic("canceled") }
-}
-
 test "a check that panics as it's stopped has failed, and the runbook goes on" {
   sim.allow_panics(1)
-  report = run(() => [step_checked_by(panic_if_canceled)], stop_checks_after_100ms)
+  report = run_check(panic_if_canceled, attempt => stop_checks_after(100ms, attempt))
   expect states(report) == [[:failed("it panicked")]] and endings(report) == [:aborted]
 }
 
@@ -590,16 +535,12 @@ fn panic_in_cleanup() -> Outcome {
 
 test "so has one whose cleanup panics as it's stopped" {
   sim.allow_panics(1)
-  report = run(() => [step_checked_by(panic_in_cleanup)], stop_checks_after_100ms)
+  report = run_check(panic_in_cleanup, attempt => stop_checks_after(100ms, attempt))
   expect states(report) == [[:failed("it panicked")]] and endings(report) == [:aborted]
 }
 
-fn ignore_every_cancel() -> Outcome {
-  loop { _ = tasks.sleep(1s) }
-}
-
 test "so has one that goes on trying to wait, which the runtime ends with a panic" {
-  report = run(() => [step_checked_by(ignore_every_cancel)], stop_checks_after_100ms)
+  report = run_check(ignore_every_cancel, attempt => stop_checks_after(100ms, attempt))
   expect states(report) == [[:failed("it panicked")]] and endings(report) == [:aborted]
 }
 
@@ -628,7 +569,7 @@ test "the report says when a check started, and when it panicked" {
 test "a check that panics has failed, even if its task panics again as it records that" {
   sim.allow_panics(1)
   simulate(replay: "task_panic(Journal.fail_unfinished_check, 1)", () => {
-    report = run(() => [step_checked_by(() => panic("a bug in the check"))], complete_or_abort)
+    report = run_check(() => panic("a bug in the check"), complete_or_abort)
     expect states(report) == [[:failed("it panicked")]] and endings(report) == [:aborted]
   })
 }
@@ -651,18 +592,16 @@ test "a stop doesn't reach the next attempt's checks" {
 test "a check that had passed before the stop still has" {
   probes = [Probe { name: "quick", delay: 0s }, Probe { name: "slow", delay: 0s, takes: 1s }]
   sim.set_max_delay(0ms)
-  report = run(() => [checked_step(probes)], stop_checks_after_100ms)
+  report = run(() => [checked_step(probes)], attempt => stop_checks_after(100ms, attempt))
   expect states(report) == [[:passed, :failed("it was stopped")]]
 }
 
 test "a check's own time limit isn't a stop" {
-  report = run(
-    () => [
-      step_checked_by(() => match tasks.limit_waits(1s, () => tasks.sleep(1m)) {
-        :timed_out => :ok
-        else => :failed("the old port still answers")
-      }),
-    ],
+  report = run_check(
+    () => match tasks.limit_waits(1s, () => tasks.sleep(1m)) {
+      :timed_out => :ok
+      else => :failed("the old port still answers")
+    },
     complete_or_abort,
   )
 
@@ -678,7 +617,7 @@ test "an operator that polls without waiting doesn't starve the checks" {
         if attempt.wait(timeout) is not :pending { break }
       }
 
-      if attempt.complete() is :refused(unverified) { unverified.abort() }
+      complete_now_or_abort(attempt)
     },
   )
 
@@ -686,21 +625,16 @@ test "an operator that polls without waiting doesn't starve the checks" {
 }
 
 test "nor does one that goes on waiting after a failure" {
-  report = run(
-    () => [
-      Step {
-        name: "restart",
-        action: checks => {
-          checks.add("port", after: 0s, () => :failed("refused"))
-          checks.add("replica", after: 0s, () => {
-            for _ in 0..10 { _ = tasks.sleep(0s) }
-            :ok
-          })
+  report = run_step(
+    checks => {
+      checks.add("port", after: 0s, () => :failed("refused"))
+      checks.add("replica", after: 0s, () => {
+        for _ in 0..10 { _ = tasks.sleep(0s) }
+        :ok
+      })
 
-          :ok
-        },
-      },
-    ],
+      :ok
+    },
     attempt => {
       for _ in 0..1000 { _ = attempt.wait(1s) }
       attempt.abort()
@@ -712,24 +646,7 @@ test "nor does one that goes on waiting after a failure" {
 
 test "a stale check that panics as it's canceled is discarded like any other" {
   sim.allow_panics(1)
-  report = run(
-    () => [
-      Step {
-        name: "restart",
-        action: checks => {
-          checks.add("port", after: 0s, () => if tasks.sleep(1m) is :woke {
-            :ok
-          } else {
-            panic("canceled")
-          })
-
-          :ok
-        },
-      },
-    ],
-    retry_once_after_10s,
-  )
-
+  report = run_check(panic_if_canceled, retry_once_after_10s)
   expect states(report) == [[:discarded], [:passed]]
 }
 
@@ -793,16 +710,11 @@ fn run_inner_runbook() -> Outcome {
 }
 
 test "an action, a check and an operator can each run a runbook, which has its own record" {
-  report = run(
-    () => [
-      Step {
-        name: "restart",
-        action: checks => {
-          checks.add("outer", after: 1s, run_inner_runbook)
-          run_inner_runbook()
-        },
-      },
-    ],
+  report = run_step(
+    checks => {
+      checks.add("outer", after: 1s, run_inner_runbook)
+      run_inner_runbook()
+    },
     attempt => {
       _ = run_inner_runbook()
       complete_or_abort(attempt)
@@ -819,7 +731,7 @@ fn start_a_run_of_its_own() -> Outcome {
 }
 
 test "a run that a check starts isn't canceled with its attempt, and run waits for it" {
-  report = run(() => [step_checked_by(start_a_run_of_its_own)], complete_or_abort)
+  report = run_check(start_a_run_of_its_own, complete_or_abort)
   expect endings(report) == [:completed] and report.attempts[0].ended_at < 1m
   expect Site.lines() == ["woke"]
 }

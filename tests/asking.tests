@@ -3,49 +3,13 @@
 import runs
 import sim
 import tasks
-import verifiers { Attempt, CheckRecord, Checks, Outcome, Report, Step }
-
-// Notes when each check is called, and when the action is, which is the first call.
-shared port Calls = CallLog { note, times, now }
-
-type CallLog { began: MonotonicTime? = none, by_name: Map<Text, List<Duration>> = Map() }
-
-// Returns which call of this name it is, counting from 1.
-fn CallLog.note(edit self, name: Str) -> Int {
-  @began = @began else Clock.monotonic()
-  now = @now()
-  edit times = @by_name.get_or_insert(name, [])
-  times.push(now)
-  times.size
+import verifiers { Attempt, Checks, Outcome }
+import ./helpers {
+  CallLog, Calls, attempt_lines, complete_now_or_abort, complete_or_abort, first_check,
+  hold_off_cancel, run_timed,
 }
-
-fn CallLog.times(self, name: Str) -> List<Duration> { @by_name.get(name) else [] }
-
-fn CallLog.now(self) -> Duration { Clock.monotonic() - (@began else panic("nothing has run")) }
 
 with Calls = CallLog {}
-
-// Runs one step, whose action takes no time.
-fn restart(
-  register: scope fn(edit Checks),
-  operate: scope fn(take Attempt),
-  outcome: Outcome = :ok,
-) -> Report {
-  sim.set_max_delay(0ms)
-  verifiers.run(
-    () => [
-      Step {
-        name: "restart",
-        action: checks => {
-          _ = Calls.note("restart")
-          register(edit checks)
-          outcome
-        },
-      },
-    ],
-    operate,
-  )
-}
 
 fn sleep_until(time: Duration) { _ = tasks.sleep(time - Calls.now()) }
 
@@ -55,22 +19,9 @@ fn ask_at(time: Duration, attempt: Attempt) {
   expect Calls.now() == time
 }
 
-fn complete_or_abort(take attempt: Attempt) {
-  _ = attempt.wait()
-  if attempt.complete() is :refused(unverified) { unverified.abort() }
-}
-
 fn expect_refusal(take attempt: Attempt) -> Attempt {
   :refused(unverified) = attempt.complete() else panic("it was completed")
   unverified
-}
-
-fn first_check(report: Report) -> CheckRecord { report.attempts[0].record.checks[0] }
-
-// The report's lines, without the first and the last.
-fn attempt_lines(report: Report) -> List<Text> {
-  lines = "{report}".lines().map(line => "{line}")
-  lines[1..lines.size - 1]
 }
 
 const refused = Outcome.failed("refused")
@@ -91,7 +42,7 @@ fn disk_and_port(edit checks: Checks) {
 }
 
 test "a failed check is tried again, and the action and a check that passed are left alone" {
-  report = restart(disk_and_port, attempt => {
+  report = run_timed(disk_and_port, attempt => {
     expect attempt.wait() == :failed and Calls.now() == 2s
     ask_at(40s, attempt)
     expect attempt.wait() == :passed
@@ -117,7 +68,7 @@ fn ask_in_vain_at(time: Duration, take attempt: Attempt) -> Attempt {
 
 test "the operator may ask again and again, and the check fails each time" {
   report =
-    restart(disk_and_port, attempt => ask_in_vain_at(20s, ask_in_vain_at(10s, attempt)).abort())
+    run_timed(disk_and_port, attempt => ask_in_vain_at(20s, ask_in_vain_at(10s, attempt)).abort())
   expect attempt_lines(report)[3..] == [
     "  check port answers: due at 2.000s, ran from 2.000s to 20.000s, failed: refused",
     "    tries 1 to 3: ran from 2.000s to 20.000s, failed: refused",
@@ -125,7 +76,7 @@ test "the operator may ask again and again, and the check fails each time" {
 }
 
 test "asking doesn't extend the window, and the check needs all of its passes" {
-  report = restart(
+  report = run_timed(
     checks => checks.add(
       "port answers",
       after: 0s,
@@ -169,13 +120,13 @@ fn keep_asking_until_12s(take attempt: Attempt) -> Attempt {
 }
 
 test "asking changes nothing while a try is under way" {
-  report = restart(slow_port, attempt => complete_or_abort(keep_asking_until_12s(attempt)))
+  report = run_timed(slow_port, attempt => complete_or_abort(keep_asking_until_12s(attempt)))
   expect Calls.times("port") == [0s, 10s]
   expect first_check(report).state == :passed and first_check(report).finished_at == 15s
 }
 
 test "a retry discards the new try, and keeps the old one" {
-  report = restart(slow_port, attempt => {
+  report = run_timed(slow_port, attempt => {
     if attempt.record().position.number > 1 { return complete_or_abort(attempt) }
     unverified = keep_asking_until_12s(attempt)
     sleep_until(13s)
@@ -192,7 +143,7 @@ test "a retry discards the new try, and keeps the old one" {
 
 test "a check that panicked can be asked again, and has what's left of its window" {
   sim.allow_panics(1)
-  report = restart(
+  report = run_timed(
     checks => checks.add(
       "port",
       after: 0s,
@@ -222,7 +173,7 @@ test "a check that panicked can be asked again, and has what's left of its windo
 }
 
 test "asking does nothing if the action failed" {
-  report = restart(
+  report = run_timed(
     checks => checks.add("disk", after: 0s, disk_is_mounted),
     attempt => ask_in_vain_at(10s, attempt).abort(),
     :failed("no such service"),
@@ -233,11 +184,11 @@ test "asking does nothing if the action failed" {
 }
 
 test "or if every check has passed" {
-  report = restart(
+  report = run_timed(
     checks => checks.add("disk", after: 0s, disk_is_mounted),
     attempt => {
       ask_at(10s, attempt)
-      if attempt.complete() is :refused(unverified) { unverified.abort() }
+      complete_now_or_abort(attempt)
     },
   )
 
@@ -248,7 +199,7 @@ test "or if every check has passed" {
 
 test "asking doesn't cut a check's delay short, even if it had been stopped" {
   is_stopped = each(false, true)
-  report = restart(
+  report = run_timed(
     checks => checks.add("disk", after: 1m, disk_is_mounted),
     attempt => {
       if is_stopped { runs.stop_all() }
@@ -263,7 +214,7 @@ test "asking doesn't cut a check's delay short, even if it had been stopped" {
 
 test "or its pause, whether or not it had failed" {
   window = each(0s, 1h)
-  report = restart(
+  report = run_timed(
     checks => checks.add("port", after: 0s, window, pause: 40s, port_opens_at_30s),
     attempt => {
       ask_at(35s, attempt)
@@ -277,7 +228,7 @@ test "or its pause, whether or not it had failed" {
 
 test "a check in a pause keeps its passes, and one that had been stopped there doesn't" {
   is_stopped = each(false, true)
-  _ = restart(
+  _ = run_timed(
     checks => checks.add("disk", after: 0s, pause: 10s, passes: 2, disk_is_mounted),
     attempt => {
       sleep_until(5s)
@@ -292,7 +243,7 @@ test "a check in a pause keeps its passes, and one that had been stopped there d
 
 test "a failed check can be asked again after any number of stops" {
   stops = each(1, 3)
-  report = restart(disk_and_port, attempt => {
+  report = run_timed(disk_and_port, attempt => {
     sleep_until(40s)
     for _ in 0..stops { runs.stop_all() }
     expect attempt.record().checks[1].state == :failed("refused")
@@ -304,7 +255,7 @@ test "a failed check can be asked again after any number of stops" {
 }
 
 test "a stop straight after asking fails the check, which can be asked again straight after that" {
-  report = restart(disk_and_port, attempt => {
+  report = run_timed(disk_and_port, attempt => {
     ask_at(40s, attempt)
     runs.stop_all()
     expect attempt.record().checks[1].state == :failed("it was stopped")
@@ -321,10 +272,10 @@ test "a stop straight after asking fails the check, which can be asked again str
 }
 
 test "a try that holds off its stop is still under way, so no other starts beside it" {
-  report = restart(
+  report = run_timed(
     checks => checks.add("port", after: 0s, () => {
       _ = Calls.note("port")
-      _ = tasks.uncanceled(1h, () => tasks.sleep(5s))
+      hold_off_cancel(5s)
       :ok
     }),
     attempt => {
@@ -344,7 +295,7 @@ test "a try that holds off its stop is still under way, so no other starts besid
 }
 
 test "a new try has its time limit" {
-  report = restart(
+  report = run_timed(
     checks => checks.add("port", after: 0s, time_limit: 2s, () => {
       _ = tasks.sleep(1h)
       :ok
@@ -360,7 +311,7 @@ test "a new try has its time limit" {
 }
 
 test "no try starts if the attempt ends straight after the asking" {
-  report = restart(disk_and_port, attempt => {
+  report = run_timed(disk_and_port, attempt => {
     ask_at(40s, attempt)
     attempt.abort()
   })
@@ -373,7 +324,7 @@ test "no try starts if the attempt ends straight after the asking" {
 }
 
 test "several tasks can ask and wait at once, and their deadlines don't reach the try" {
-  report = restart(slow_port, attempt => {
+  report = run_timed(slow_port, attempt => {
     sleep_until(10s)
     verdicts = tasks.map_index(4, _ => {
       tasks.limit_waits(1s, () => attempt.look_again())
@@ -389,7 +340,7 @@ test "several tasks can ask and wait at once, and their deadlines don't reach th
 
 // An added package's checks are stopped 5 s after the cancel, as test/added/ shows.
 test "inside this project, a canceled runbook's checks go on, and its operator can still ask" {
-  report = tasks.limit_waits(1s, () => restart(disk_and_port, attempt => {
+  report = tasks.limit_waits(1s, () => run_timed(disk_and_port, attempt => {
     tasks.uncanceled(1h, () => {
       ask_at(40s, attempt)
       expect attempt.wait() == :passed
@@ -406,7 +357,7 @@ test "asking as soon as a check has failed counts, and so does a stop that follo
   turns = each(0..8)
   stops = each(false, true)
   simulate(except: [:task_panic], () => {
-    _ = restart(
+    _ = run_timed(
       checks => checks.add("port", after: 0s, () => if Calls.note("port") == 1 {
         refused
       } else {
@@ -426,7 +377,7 @@ test "asking as soon as a check has failed counts, and so does a stop that follo
 
 test "an operator's panic is still its caller's when a check has failed" {
   sim.allow_panics(1)
-  expect tasks.isolated(() => restart(disk_and_port, attempt => {
+  expect tasks.isolated(() => run_timed(disk_and_port, attempt => {
     if attempt.wait() is :failed { panic("a bug in the operator") }
     attempt.abort()
   })) fails tasks.StopReport { reason: :panic, .. }
@@ -437,7 +388,7 @@ test "an operator's panic is still its caller's when a check has failed" {
 // Runs 1 and 2 are the checks', and run 3 keeps their functions.
 test "if memory runs out as a check is restarted, it fails, and can be asked again" {
   simulate(replay: "task_panic(Runs.offer, 4)", () => {
-    report = restart(disk_and_port, attempt => {
+    report = run_timed(disk_and_port, attempt => {
       unverified = ask_in_vain_at(40s, attempt)
       expect unverified.record().checks[1].state == :failed("it panicked")
       ask_at(50s, unverified)
@@ -450,7 +401,7 @@ test "if memory runs out as a check is restarted, it fails, and can be asked aga
 
 test "if it runs out as the checks are started or stopped, asking does nothing, and nobody waits" {
   simulate(replay: "task_panic(Runs.offer, {each(1..=4)})", () => {
-    report = restart(disk_and_port, attempt => {
+    report = run_timed(disk_and_port, attempt => {
       sleep_until(10s)
       runs.stop_all()
       ask_in_vain_at(40s, attempt).abort()
@@ -466,7 +417,7 @@ type Moves = List<Move> where it.size <= 12
 // Notes its start and its end, and holds off any stop in between.
 fn stubborn() -> Outcome {
   expect Calls.note("began") == Calls.times("ended").size + 1
-  _ = tasks.uncanceled(1h, () => tasks.sleep(1s))
+  hold_off_cancel(1s)
   _ = Calls.note("ended")
   refused
 }
@@ -494,7 +445,7 @@ fn make(move: Move, attempt: Attempt) {
 
 test "whatever the mix of asking and stopping, no try is lost or overlaps another" (moves: Moves) {
   simulate(except: [:task_panic], () => {
-    report = restart(
+    report = run_timed(
       checks => {
         checks.add("stubborn", after: 0s, stubborn)
         checks.add("disk", after: 1s, passes: 2, disk_is_mounted)

@@ -4,6 +4,7 @@
 import sim
 import tasks
 import verifiers { Attempt, Checks, Outcome, Step }
+import ./helpers { run_step }
 
 type Work = busy | sleeps
 type ActionEnd = succeeded | failed | panicked_at_once | panicked_after_a_wait
@@ -93,16 +94,11 @@ test "a loop around any wait lets a cancel arrive" {
   timeout = each(-1s, 0s, 1s, forever)
   waits_for_all = each(false, true)
   _ = tasks.cancel_when(
-    () => verifiers.run(
-      () => [
-        Step {
-          name: "step",
-          action: checks => {
-            checks.add("port", after: 0s, () => check)
-            action
-          },
-        },
-      ],
+    () => run_step(
+      checks => {
+        checks.add("port", after: 0s, () => check)
+        action
+      },
       attempt => {
         _ = tasks.sleep(1s)
         ctrl_c.wake_all()

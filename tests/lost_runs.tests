@@ -2,7 +2,8 @@
 
 import sim
 import tasks
-import verifiers { Attempt, CheckRecord, Checks, Outcome, Report, Step, Verdict }
+import verifiers { Attempt, CheckRecord, Checks, Outcome, Verdict }
+import ./helpers { run_step }
 
 type Move = ask | sleep | wait | wait_in_several_tasks
 type Moves = List<Move> where it.size <= 4
@@ -17,10 +18,6 @@ fn restart(edit checks: Checks) -> Outcome {
   checks.add("port answers", after: 1s, window: 2s, () => answer_in_1s(:failed("refused")))
   checks.add("disk is mounted", after: 0s, passes: 2, () => answer_in_1s(:ok))
   :ok
-}
-
-fn run_step(operate: scope fn(take Attempt)) -> Report {
-  verifiers.run(() => [Step { name: "restart", action: restart }], operate)
 }
 
 // A wait that's only ended by its timeout may still give the right verdict, so this is timed.
@@ -42,7 +39,7 @@ fn make(move: Move, attempt: Attempt) {
 
 test "whichever tasks are lost, each wait ends, and no check is left unfinished" (moves: Moves) {
   simulate(only: [:task_panic], () => {
-    report = run_step(attempt => {
+    report = run_step(restart, attempt => {
       for move in moves { make(move, attempt) }
 
       // The checks are over by now, whether or not the operator has waited for them.
@@ -64,7 +61,7 @@ fn is_finished(check: CheckRecord) -> Bool {
 fn with_the_disk_check_lost(operate: scope fn(take Attempt)) -> List<CheckRecord> {
   sim.set_max_delay(0ms)
   faults = "task_panic(Journal.finish_try, 1), task_panic(Journal.fail_unfinished_check, 1)"
-  simulate(replay: faults, () => run_step(operate).attempts[0].record.checks)
+  simulate(replay: faults, () => run_step(restart, operate).attempts[0].record.checks)
 }
 
 test "every task that waits hears of a lost check at once, and the other checks go on" {
@@ -106,7 +103,7 @@ test "an operator that never waits sees that it failed, and can ask it again" {
 test "a check fails if its new round gets no run, and the task that would record that is lost" {
   faults = "task_panic(Runs.offer, 4), task_panic(Journal.fail_unfinished_check, 3)"
   simulate(replay: faults, () => {
-    report = run_step(attempt => {
+    report = run_step(restart, attempt => {
       _ = tasks.sleep(1m)
       attempt.look_again()
       expect_failure_soon(timeout => attempt.wait_for_all(timeout))

@@ -2,7 +2,8 @@
 
 import sim { Sim }
 import tasks
-import verifiers { Attempt, Outcome, Step }
+import verifiers { Attempt, Outcome }
+import ./helpers { complete_now_or_abort, run_step }
 
 const failure_size = 100_000
 
@@ -11,7 +12,7 @@ type Choice = complete | retry | skip | abort
 
 fn end_by(choice: Choice, take attempt: Attempt) {
   match choice {
-    :complete => if attempt.complete() is :refused(unverified) { unverified.abort() }
+    :complete => complete_now_or_abort(attempt)
     :retry => attempt.retry()
     :skip => attempt.skip("not needed")
     :abort => attempt.abort()
@@ -27,16 +28,11 @@ test "ending an attempt and the runbook copies no try" (failures: Failures, choi
   settles_at = Clock.monotonic() + 1s * failures
   patience = each(500ms, 1h)
   var allocated_before: Int? = none
-  report = verifiers.run(
-    () => [
-      Step {
-        name: "restart",
-        action: checks => {
-          checks.add("port answers", after: 0s, window: 1h, () => fail_until(settles_at))
-          :ok
-        },
-      },
-    ],
+  report = run_step(
+    checks => {
+      checks.add("port answers", after: 0s, window: 1h, () => fail_until(settles_at))
+      :ok
+    },
     attempt => {
       if allocated_before is not none { return attempt.abort() }
       _ = attempt.wait(patience)

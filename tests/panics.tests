@@ -4,14 +4,9 @@ import runs
 import sim
 import tasks
 import verifiers { Attempt, Checks, Ending, Outcome, Report, Step }
-
-shared port Site = Diary { note, lines }
-
-type Diary { entries: List<Text> = [] }
-
-fn Diary.note(edit self, line: Str) { @entries.push(line) }
-
-fn Diary.lines(self) -> List<Text> { @entries }
+import ./helpers {
+  Diary, Site, complete_or_abort, ignore_every_cancel, panic_if_canceled, run_step,
+}
 
 with Site = Diary {}
 
@@ -53,7 +48,7 @@ fn run_with_one_panic(give_up: scope fn(take Attempt)) -> Report {
   verifiers.run(three_steps, attempt => complete_or(attempt, give_up))
 }
 
-fn endings(report: Report) -> List<(Ending, Duration)> {
+fn timed_endings(report: Report) -> List<(Ending, Duration)> {
   report.attempts.map(attempt => (attempt.ending, attempt.ended_at))
 }
 
@@ -74,7 +69,8 @@ test "an operator can abort after an action's panic, and gets the whole report" 
 
 test "it can retry, and only the new attempt's check runs" {
   report = run_with_one_panic(attempt => attempt.retry())
-  expect endings(report) == [(:completed, 2s), (:retried, 5s), (:completed, 9s), (:completed, 9s)]
+  expect timed_endings(report)
+    == [(:completed, 2s), (:retried, 5s), (:completed, 9s), (:completed, 9s)]
   expect report.conclusion == :completed
 
   second = report.attempts[2].record
@@ -85,15 +81,15 @@ test "it can retry, and only the new attempt's check runs" {
 
 test "it can skip the step" {
   report = run_with_one_panic(attempt => attempt.skip("restarted by hand"))
-  expect endings(report)
+  expect timed_endings(report)
     == [(:completed, 2s), (:skipped("restarted by hand"), 5s), (:completed, 5s)]
   expect report.conclusion == :finished_with_skips and Site.lines() == ["restart", "undrain"]
 }
 
 test "an action that panics at once has failed each time, and can't be completed" {
   sim.allow_panics(3)
-  report = verifiers.run(
-    () => [Step { name: "restart", action: _ => panic("a bug in the action") }],
+  report = run_step(
+    _ => panic("a bug in the action"),
     attempt => {
       expect attempt.wait() == :failed and attempt.wait_for_all() == :failed
       :refused(unverified) = attempt.complete() else panic("it was completed")
@@ -109,10 +105,6 @@ test "an action that panics at once has failed each time, and can't be completed
   }
 }
 
-fn panic_if_cut_short() -> Outcome {
-  if tasks.sleep(1h) is :woke { :ok } else { panic("cut short") }
-}
-
 test "an action that panics as it's canceled is in the report" {
   sim.set_max_delay(0ms)
   sim.allow_panics(1)
@@ -121,14 +113,14 @@ test "an action that panics as it's canceled is in the report" {
     cancel,
     () => verifiers.run(
       () => [
-        Step { name: "restart", action: _ => panic_if_cut_short() },
+        Step { name: "restart", action: _ => panic_if_canceled() },
         Step { name: "undrain", action: _ => noted("undrain") },
       ],
       attempt => attempt.retry(),
     ),
   )
 
-  expect endings(report) == [(:retried, 10s)]
+  expect timed_endings(report) == [(:retried, 10s)]
   expect report.attempts[0].record.action.outcome == :failed("it panicked")
   expect report.not_reached == ["undrain"] and report.conclusion == :interrupted
 }
@@ -142,17 +134,10 @@ fn cancel_after_10s(cancel: Cancel, run: fn() -> Report) -> Report {
   }
 }
 
-fn ignore_every_cancel() -> Outcome {
-  loop { _ = tasks.sleep(1s) }
-}
-
 test "so is one that goes on trying to wait, which the runtime ends with a panic" {
   report = cancel_after_10s(
     each(Cancel.all),
-    () => verifiers.run(
-      () => [Step { name: "restart", action: _ => ignore_every_cancel() }],
-      attempt => attempt.retry(),
-    ),
+    () => run_step(_ => ignore_every_cancel(), attempt => attempt.retry()),
   )
 
   expect report.attempts[0].record.action.outcome == :failed("it panicked")
@@ -175,8 +160,8 @@ fn panic_with_a_lease() -> Outcome {
 test "an action that panics has ended only once its cleanups have, so a retry can't overlap them" {
   sim.set_max_delay(0ms)
   sim.allow_panics(1)
-  report = verifiers.run(
-    () => [Step { name: "restart", action: _ => panic_with_a_lease() }],
+  report = run_step(
+    _ => panic_with_a_lease(),
     attempt => {
       expect Site.lines() == ["released"]
       attempt.abort()
@@ -188,19 +173,14 @@ test "an action that panics has ended only once its cleanups have, so a retry ca
 
 test "a panic as an action's checks are being started fails them all, and none runs" {
   simulate(replay: "task_panic(Runs.offer, {each(1..=3)})", () => {
-    report = verifiers.run(
-      () => [
-        Step {
-          name: "restart",
-          action: checks => {
-            for _ in 0..3 { checks.add("port", after: 0s, () => noted("port")) }
-            :ok
-          },
-        },
-      ],
+    report = run_step(
+      checks => {
+        for _ in 0..3 { checks.add("port", after: 0s, () => noted("port")) }
+        :ok
+      },
       attempt => {
         expect attempt.wait_for_all() == :failed
-        complete_or(attempt, unverified => unverified.abort())
+        complete_or_abort(attempt)
       },
     )
 
@@ -214,16 +194,11 @@ test "a panic as an action's checks are being started fails them all, and none r
 
 test "a run that an action starts outlasts its panic, and run waits for it" {
   sim.allow_panics(1)
-  report = verifiers.run(
-    () => [
-      Step {
-        name: "restart",
-        action: _ => {
-          _ = runs.start(() => Site.note("{tasks.sleep(1m)}"))
-          panic("a bug in the action")
-        },
-      },
-    ],
+  report = run_step(
+    _ => {
+      _ = runs.start(() => Site.note("{tasks.sleep(1m)}"))
+      panic("a bug in the action")
+    },
     attempt => attempt.abort(),
   )
 

@@ -7,6 +7,7 @@ import tasks
 import verifiers {
   Attempt, CheckState, Checks, EndedAttempt, Ending, Outcome, Report, Step, TryRecord, Verdict,
 }
+import ./helpers { complete_now_or_abort, run_step }
 
 // There are few lengths, so that a check is often due at the moment when the operator acts.
 table Span | time: Duration {
@@ -523,14 +524,14 @@ test "and when the operator asks just as checks fail, reach a pause's end or are
 // Stops a step's checks after a while, and then tries to complete it.
 fn stop_and_judge(checks: CheckPlans, patience: Span) {
   plans = [AttemptPlan { ..plan_of([], 0), checks }]
-  report = verifiers.run(
-    () => [Step { name: "step", action: list => act(0, plans, 0, edit list) }],
+  report = run_step(
+    list => act(0, plans, 0, edit list),
     attempt => {
       _ = tasks.sleep(patience.time)
       Witness.see(0, :checks_stopped(0))
       runs.stop_all()
       _ = attempt.wait_for_all()
-      if attempt.complete() is :refused(unverified) { unverified.abort() }
+      complete_now_or_abort(attempt)
     },
   )
 
@@ -578,22 +579,17 @@ test "wherever a check's task panics, that check fails and its step isn't comple
   plan = CheckPlan { delay: :short, tries: [TryPlan { takes: :short, passes: true }] }
   place = each("Journal.start_try", "Witness.see", "Journal.finish_try")
   simulate(replay: "task_panic({place}, {each(1..=3)})", () => {
-    report = verifiers.run(
-      () => [
-        Step {
-          name: "step",
-          action: checks => {
-            for index in 0..3 {
-              checks.add("{index}", after: 1s, () => probe(0, 0, index, plan))
-            }
+    report = run_step(
+      checks => {
+        for index in 0..3 {
+          checks.add("{index}", after: 1s, () => probe(0, 0, index, plan))
+        }
 
-            :ok
-          },
-        },
-      ],
+        :ok
+      },
       attempt => {
         _ = attempt.wait_for_all()
-        if attempt.complete() is :refused(unverified) { unverified.abort() }
+        complete_now_or_abort(attempt)
       },
     )
 

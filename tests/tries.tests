@@ -3,56 +3,13 @@
 import runs
 import sim
 import tasks
-import verifiers { Attempt, CheckRecord, Checks, Outcome, Report, Step, TryRecord }
-
-// Notes when each check is called, and when the action is.
-shared port Calls = CallLog { note, times }
-
-type CallLog { began: MonotonicTime? = none, by_name: Map<Text, List<Duration>> = Map() }
-
-// Returns which call of this name it is, counting from 1.
-fn CallLog.note(edit self, name: Str) -> Int {
-  began = @began else Clock.monotonic()
-  @began = began
-  edit times = @by_name.get_or_insert(name, [])
-  times.push(Clock.monotonic() - began)
-  times.size
+import verifiers { Outcome, Report, TryRecord }
+import ./helpers {
+  CallLog, Calls, attempt_lines, complete_or_abort, first_check, hold_off_cancel,
+  ignore_every_cancel, run_timed, stop_checks_after,
 }
-
-fn CallLog.times(self, name: Str) -> List<Duration> { @by_name.get(name) else [] }
 
 with Calls = CallLog {}
-
-// Runs one step, whose action succeeds at once.
-fn drain(register: scope fn(edit Checks), operate: scope fn(take Attempt)) -> Report {
-  sim.set_max_delay(0ms)
-  verifiers.run(
-    () => [
-      Step {
-        name: "drain",
-        action: checks => {
-          _ = Calls.note("drain")
-          register(edit checks)
-          :ok
-        },
-      },
-    ],
-    operate,
-  )
-}
-
-fn complete_or_abort(take attempt: Attempt) {
-  _ = attempt.wait()
-  if attempt.complete() is :refused(unverified) { unverified.abort() }
-}
-
-fn first_check(report: Report) -> CheckRecord { report.attempts[0].record.checks[0] }
-
-// The report's lines, without the first and the last.
-fn attempt_lines(report: Report) -> List<Text> {
-  lines = "{report}".lines().map(line => "{line}")
-  lines[1..lines.size - 1]
-}
 
 fn tried(from: Duration, to: Duration, outcome: Outcome) -> TryRecord {
   TryRecord { started_at: from, finished_at: to, outcome }
@@ -66,7 +23,7 @@ fn queue_empties_at(time: Duration) -> Outcome {
 }
 
 test "a check keeps trying until it passes, and its attempt is pending meanwhile" {
-  report = drain(
+  report = run_timed(
     checks => checks.add(
       "queue empty",
       after: 5s,
@@ -84,9 +41,9 @@ test "a check keeps trying until it passes, and its attempt is pending meanwhile
     },
   )
 
-  expect Calls.times("drain") == [0s] and Calls.times("queue") == [5s, 15s, 25s]
+  expect Calls.times("restart") == [0s] and Calls.times("queue") == [5s, 15s, 25s]
   expect attempt_lines(report) == [
-    "drain, attempt 1: completed at 25.000s",
+    "restart, attempt 1: completed at 25.000s",
     "  action: ran from 0.000s to 0.000s, succeeded",
     "  check queue empty: due at 5.000s, ran from 5.000s to 25.000s, passed",
     "    tries 1 to 2: ran from 5.000s to 15.000s, failed: 3 jobs are left",
@@ -97,7 +54,7 @@ test "a check keeps trying until it passes, and its attempt is pending meanwhile
 
 test "it fails as soon as its next try wouldn't be due by the window's close" {
   (window, times) = each((30s, [5s, 15s, 25s, 35s][..]), (29s, [5s, 15s, 25s][..]))
-  report = drain(
+  report = run_timed(
     checks => checks.add("queue empty", after: 5s, window, pause: 10s, () => queue_empties_at(1h)),
     complete_or_abort,
   )
@@ -116,7 +73,7 @@ fn flap(failing_tries: [Int]) -> Outcome {
 }
 
 test "a failure sets the count back, and passes go on after the window has closed" {
-  report = drain(
+  report = run_timed(
     checks => checks.add("port", after: 0s, window: 10s, pause: 2s, passes: 3, () => flap([3])),
     complete_or_abort,
   )
@@ -126,7 +83,7 @@ test "a failure sets the count back, and passes go on after the window has close
 }
 
 test "a failure after the window has closed fails the check" {
-  report = drain(
+  report = run_timed(
     checks => checks.add("port", after: 0s, window: 10s, pause: 2s, passes: 3, () => flap([3, 5])),
     complete_or_abort,
   )
@@ -137,7 +94,7 @@ test "a failure after the window has closed fails the check" {
 }
 
 fn retry_at_3s(first_try_takes: Duration) -> Report {
-  drain(
+  run_timed(
     checks => checks.add("port answers", after: 1s, pause: 4s, passes: 2, () => {
       if Calls.note("port") == 1 { _ = tasks.sleep(first_try_takes) }
       :ok
@@ -163,12 +120,12 @@ test "a retry ends a check's tries, and the new attempt starts with no passes" {
     } else {
       "    try 1: ran from 1.000s, result discarded"
     },
-    "drain, attempt 2: completed at 8.000s",
+    "restart, attempt 2: completed at 8.000s",
   ]
 }
 
 test "the new attempt has a new window" {
-  report = drain(
+  report = run_timed(
     checks => checks.add("queue empty", after: 0s, window: 2s, () => queue_empties_at(4s)),
     attempt => {
       if attempt.wait() is :failed { attempt.retry() } else { complete_or_abort(attempt) }
@@ -181,7 +138,7 @@ test "the new attempt has a new window" {
 test "a try that panics fails its check at once, and the others keep trying" {
   sim.allow_panics(1)
   began = Clock.monotonic()
-  report = drain(
+  report = run_timed(
     checks => {
       checks.add("broken", after: 0s, window: 60s, () => {
         if Calls.note("broken") == 1 { :failed("no answer") } else { panic("a bug in the check") }
@@ -203,15 +160,9 @@ test "a try that panics fails its check at once, and the others keep trying" {
   expect slow.state == :passed and slow.tries.size == 4
 }
 
-fn stop_checks_after(time: Duration, take attempt: Attempt) {
-  _ = attempt.wait(time)
-  runs.stop_all()
-  complete_or_abort(attempt)
-}
-
 test "so does a try that's stopped, with the failure that it gives, if any" {
   (outcome, why) = each((Outcome.ok, "it was stopped"), (jobs_left, "3 jobs are left"))
-  report = drain(
+  report = run_timed(
     checks => checks.add("queue empty", after: 0s, window: 1h, passes: 2, () => {
       _ = tasks.sleep(1m)
       outcome
@@ -226,7 +177,7 @@ test "so does a try that's stopped, with the failure that it gives, if any" {
 
 test "a stop during a pause fails the check, and leaves its tries as they were" {
   outcome = each(Outcome.ok, jobs_left)
-  report = drain(
+  report = run_timed(
     checks => checks.add("queue empty", after: 0s, window: 1h, pause: 1m, passes: 2, () => outcome),
     attempt => stop_checks_after(5s, attempt),
   )
@@ -238,7 +189,7 @@ test "a stop during a pause fails the check, and leaves its tries as they were" 
 
 test "a pause doesn't keep the runbook waiting once its attempt has ended" {
   began = Clock.monotonic()
-  _ = drain(
+  _ = run_timed(
     checks => checks.add("port", after: 0s, pause: 1h, passes: 2, () => :ok),
     attempt => {
       _ = attempt.wait(5s)
@@ -253,7 +204,7 @@ test "a negative window, a pause that isn't above zero or fewer than one pass pa
   sim.allow_panics(1)
   (window, pause, passes) =
     each((-1us, 1s, 1), (0s, 0s, 1), (0s, -1s, 1), (0s, 1s, 0), (0s, 1s, -1))
-  report = drain(
+  report = run_timed(
     checks => checks.add("port", after: 0s, window, pause, passes, () => :ok),
     complete_or_abort,
   )
@@ -265,7 +216,7 @@ test "a negative window, a pause that isn't above zero or fewer than one pass pa
 test "a check's record has what it was given, even if its action then panics" {
   sim.allow_panics(1)
   panics = each(false, true)
-  report = drain(checks => {
+  report = run_timed(checks => {
     checks.add("port", after: 0s, window: 1us, pause: 2us, passes: 3, () => :ok)
     if panics { panic("a bug in the action") }
   }, complete_or_abort)
@@ -274,7 +225,7 @@ test "a check's record has what it was given, even if its action then panics" {
 }
 
 test "a check can still be registered by position alone, or with every label" {
-  report = drain(checks => {
+  report = run_timed(checks => {
     checks.add("a", 1s, () => :ok)
     checks.add(name: "b", after: 1s, probe: () => :ok)
   }, complete_or_abort)
@@ -283,8 +234,6 @@ test "a check can still be registered by position alone, or with every label" {
 }
 
 const timed_out = Outcome.failed("it timed out")
-
-fn hold_off_cancel(time: Duration) { _ = tasks.uncanceled(1h, () => tasks.sleep(time)) }
 
 fn pass_slowly() -> Outcome {
   match Calls.note("port") {
@@ -298,7 +247,7 @@ fn pass_slowly() -> Outcome {
 }
 
 test "a try that reaches its time limit has failed, and the pause counts from its end" {
-  report = drain(
+  report = run_timed(
     checks => checks.add("port", after: 1s, window: 20s, pause: 2s, time_limit: 3s, pass_slowly),
     complete_or_abort,
   )
@@ -323,8 +272,10 @@ fn hang() -> Outcome {
 }
 
 test "a check with only a time limit is tried once" {
-  report =
-    drain(checks => checks.add("port answers", after: 1s, time_limit: 2s, hang), complete_or_abort)
+  report = run_timed(
+    checks => checks.add("port answers", after: 1s, time_limit: 2s, hang),
+    complete_or_abort,
+  )
 
   expect first_check(report).state == :failed("it timed out")
   expect first_check(report).tries == [tried(1s, 3s, timed_out)]
@@ -333,7 +284,7 @@ test "a check with only a time limit is tried once" {
 }
 
 test "a check that's given no time limit has none, even after 60 years" {
-  report = drain(
+  report = run_timed(
     checks => checks.add("port", after: 0s, () => {
       for _ in 0..4 { _ = tasks.sleep(forever / 2) }
       :ok
@@ -346,7 +297,7 @@ test "a check that's given no time limit has none, even after 60 years" {
 
 test "a try that panics past its time limit fails its check at once" {
   sim.allow_panics(1)
-  report = drain(
+  report = run_timed(
     checks => checks.add("port", after: 0s, window: 1h, time_limit: 2s, () => {
       hold_off_cancel(5s)
       panic("a bug in the check")
@@ -358,12 +309,8 @@ test "a try that panics past its time limit fails its check at once" {
   expect first_check(report).tries == [tried(0s, 5s, :failed("it panicked"))]
 }
 
-fn ignore_every_cancel() -> Outcome {
-  loop { _ = tasks.sleep(1s) }
-}
-
 test "so does one that goes on trying to wait, which the runtime ends with a panic" {
-  report = drain(
+  report = run_timed(
     checks => checks.add("port", after: 0s, window: 1h, time_limit: 2s, ignore_every_cancel),
     complete_or_abort,
   )
@@ -374,7 +321,7 @@ test "so does one that goes on trying to wait, which the runtime ends with a pan
 test "so does one that's stopped, before its time limit or past it" {
   (outcome, why) = each((Outcome.ok, "it was stopped"), (jobs_left, "3 jobs are left"))
   stopped_at = each(1s, 2s, 3s)
-  report = drain(
+  report = run_timed(
     checks => checks.add("queue empty", after: 0s, window: 1h, time_limit: 2s, () => {
       hold_off_cancel(5s)
       outcome
@@ -387,7 +334,7 @@ test "so does one that's stopped, before its time limit or past it" {
 }
 
 test "a try's time limit doesn't reach a run that it starts" {
-  report = drain(
+  report = run_timed(
     checks => checks.add("port", after: 0s, time_limit: 2s, () => {
       _ = runs.start(() => { _ = Calls.note("{tasks.sleep(1m)}") })
       :ok
@@ -401,14 +348,16 @@ test "a try's time limit doesn't reach a run that it starts" {
 test "a time limit that isn't above zero panics" {
   sim.allow_panics(1)
   limit = each(0s, -1us)
-  report =
-    drain(checks => checks.add("port", after: 0s, time_limit: limit, () => :ok), complete_or_abort)
+  report = run_timed(
+    checks => checks.add("port", after: 0s, time_limit: limit, () => :ok),
+    complete_or_abort,
+  )
   record = report.attempts[0].record
   expect record.action.outcome == :failed("it panicked") and record.checks.is_empty()
 }
 
 test "an hour of tries is all in the record, and takes one line of text" {
-  report = drain(
+  report = run_timed(
     checks => checks.add("port", after: 0s, window: 1h, () => :failed("no answer")),
     complete_or_abort,
   )

@@ -40,7 +40,7 @@ fn wait_for(verdict: Verdict, attempt: Attempt) {
   if tasks.uncanceled(forever, () => attempt.wait()) != verdict { panic("the verdict is wrong") }
 }
 
-fn complete_or_abort(take attempt: Attempt) {
+fn complete_now_or_abort(take attempt: Attempt) {
   if attempt.complete() is :refused(unverified) { unverified.abort() }
 }
 
@@ -76,7 +76,7 @@ fn slow_rollback() -> Bool {
       attempt => {
         wait_for(:passed, attempt)
         _ = hold_off_cancel(7s)
-        complete_or_abort(attempt)
+        complete_now_or_abort(attempt)
       },
     ),
   )
@@ -143,7 +143,7 @@ fn verify_after(delay: verifiers.Delay) -> Report {
     checks => checks.add("port answers", after: delay, () => :ok),
     attempt => {
       _ = tasks.uncanceled(forever, () => attempt.wait())
-      complete_or_abort(attempt)
+      complete_now_or_abort(attempt)
     },
   )
 }

@@ -1,10 +1,121 @@
-// Cancels generated runbooks from another task, as a signal's handler does. Unlike those in
-// rules.tests, their actions and operators may never wait.
+// A runbook that's canceled, or passes its deadline. test/added/ has what happens 5 s after that.
 
 import sim
 import tasks
 import verifiers { Attempt, Checks, Outcome, Step }
-import ./helpers { run_step }
+import ./helpers {
+  Diary, Probe, Site, checked_step, complete_or_abort, endings, hold_off_cancel, panic_if_canceled,
+  plain_step, run_check, run_step, states, three_steps,
+}
+
+with Site = Diary {}
+
+test "a deadline stops a runbook whose operator always retries, and the report is kept" {
+  probes = [
+    Probe { name: "running", delay: 0s, takes: 1h },
+    Probe { name: "waiting", delay: forever },
+  ]
+  report = tasks.limit_waits(
+    1m,
+    () => verifiers.run(
+      () => [checked_step(probes), plain_step("restart")],
+      attempt => {
+        while attempt.wait(7s) is :pending {}
+        expect attempt.wait() == :canceled
+        attempt.retry()
+      },
+    ),
+  )
+
+  expect report.conclusion == :interrupted and report.not_reached == ["restart"]
+  expect endings(report) == [:retried] and states(report) == [[:discarded, :never_ran]]
+}
+
+test "a runbook that's already canceled starts nothing" {
+  report = tasks.limit_waits(1s, () => {
+    _ = tasks.sleep(1m)
+    verifiers.run(three_steps, complete_or_abort)
+  })
+
+  expect Site.lines().is_empty() and report.attempts.is_empty()
+  expect report.conclusion == :interrupted and report.not_reached == ["drain", "restart", "switch"]
+}
+
+const ctrl_c = tasks.Notify.new()
+
+test "a cancel that comes while an action is busy stops the runbook" {
+  report = tasks.cancel_when(
+    () => {
+      _ = tasks.sleep(1s)
+      verifiers.run(() => [busy_step(), plain_step("restart")], complete_or_abort)
+    },
+    () => { _ = ctrl_c.wait() },
+  )
+
+  expect Site.lines().is_empty() and report.not_reached == ["restart"]
+}
+
+// Its action sets off a cancel, and never waits.
+fn busy_step() -> Step {
+  Step {
+    name: "drain",
+    action: _ => {
+      ctrl_c.wake_all()
+      :ok
+    },
+  }
+}
+
+test "after a cancel the open attempt can be completed, and no other step starts" {
+  is_last_step = each(false, true)
+  report = tasks.limit_waits(
+    1m,
+    () => verifiers.run(
+      () => three_steps().first_items(if is_last_step { 1 } else { 3 }),
+      attempt => {
+        expect tasks.sleep(1h) is :timed_out
+        complete_or_abort(attempt)
+      },
+    ),
+  )
+
+  expect Site.lines() == ["drain"] and endings(report) == [:completed]
+  expect report.conclusion == if is_last_step { :completed } else { :interrupted }
+}
+
+test "an action that holds off a cancel until it's done has succeeded" {
+  report = tasks.limit_waits(
+    1s,
+    () => run_step(_ => {
+      hold_off_cancel(2s)
+      :ok
+    }, complete_or_abort),
+  )
+
+  expect endings(report) == [:completed]
+}
+
+test "an action that was cut short hasn't succeeded, whatever it says" {
+  outcome = each(Outcome.ok, Outcome.failed("no answer"))
+  report = tasks.limit_waits(
+    1s,
+    () => verifiers.run(() => [plain_step("drain", outcome)], complete_or_abort),
+  )
+  expect endings(report) == [:aborted]
+  expect report.attempts[0].record.action.outcome
+    == if outcome is :ok { :failed("it was canceled") } else { outcome }
+}
+
+test "a canceled runbook keeps its report, even if a check panics as it's canceled" {
+  sim.allow_panics(1)
+  (report, _) =
+    tasks.race(() => run_check(panic_if_canceled, complete_or_abort), () => tasks.sleep(1m))
+
+  expect states(report) == [[:discarded]] and report.conclusion == :aborted
+}
+
+// The rest of this file cancels generated runbooks from another task, as a signal's handler does.
+// Unlike those in rules.tests, their actions and operators may never wait.
 
 type Work = busy | sleeps
 type ActionEnd = succeeded | failed | panicked_at_once | panicked_after_a_wait
@@ -34,8 +145,6 @@ fn Tally.begin(edit self) { @count += 1 }
 fn Tally.begun(self) -> Int { @count }
 
 with Actions = Tally {}
-
-const ctrl_c = tasks.Notify.new()
 
 fn current_plan(plans: Plans) -> AttemptPlan { plans[Actions.begun() - 1] }
 

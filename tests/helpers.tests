@@ -3,7 +3,7 @@
 import runs
 import sim
 import tasks
-import verifiers { Attempt, CheckRecord, Checks, Outcome, Report, Step }
+import verifiers { Attempt, CheckRecord, CheckState, Checks, Delay, Ending, Outcome, Report, Step }
 
 // Stands for the machines that a runbook works on, and notes all that is done to them, in order.
 pub shared port Site = Diary { note, lines }
@@ -32,9 +32,57 @@ fn CallLog.times(self, name: Str) -> List<Duration> { @by_name.get(name) else []
 
 fn CallLog.now(self) -> Duration { Clock.monotonic() - (@began else panic("nothing has run")) }
 
-// Runbooks
+// Steps
 
-// Runs a runbook whose one step is "restart".
+// The action takes 2 s, and has no checks.
+pub fn plain_step(name: Str, outcome: Outcome = :ok) -> Step {
+  Step {
+    name,
+    action: _ => {
+      Site.note(name)
+      _ = tasks.sleep(2s)
+      outcome
+    },
+  }
+}
+
+pub fn three_steps() -> List<Step> { ["drain", "restart", "switch"].map(name => plain_step(name)) }
+
+pub data Probe { name: Text, delay: Delay, takes: Duration = 0s, outcome: Outcome = :ok }
+
+// The action takes 2 s. A probe gives its outcome even if it's canceled, as careless code would.
+pub fn checked_step(probes: [Probe], outcome: Outcome = :ok) -> Step {
+  Step {
+    name: "drain",
+    action: checks => {
+      for probe in probes {
+        checks.add(probe.name, after: probe.delay, () => {
+          Site.note(probe.name)
+          _ = tasks.sleep(probe.takes)
+          probe.outcome
+        })
+      }
+
+      _ = tasks.sleep(2s)
+      outcome
+    },
+  }
+}
+
+// The action takes no time, and its one check has no delay.
+pub fn step_checked_by(take probe: later fn() -> Outcome) -> Step {
+  Step {
+    name: "restart",
+    action: checks => {
+      checks.add("port", after: 0s, probe)
+      :ok
+    },
+  }
+}
+
+// Runbooks of one step
+
+// The step is named "restart".
 pub fn run_step(
   action: scope fn(edit Checks) -> Outcome,
   operate: scope fn(take Attempt),
@@ -42,12 +90,12 @@ pub fn run_step(
   verifiers.run(() => [Step { name: "restart", action }], operate)
 }
 
-// The action takes no time, and its one check has no delay.
 pub fn run_check(probe: scope fn() -> Outcome, operate: scope fn(take Attempt)) -> Report {
-  run_step(checks => {
-    checks.add("port", after: 0s, probe)
-    :ok
-  }, operate)
+  verifiers.run(() => [step_checked_by(probe)], operate)
+}
+
+pub fn run_probes(probes: [Probe], operate: scope fn(take Attempt)) -> Report {
+  verifiers.run(() => [checked_step(probes)], operate)
 }
 
 // For tests of exact times. No task is resumed late, and the action is the first of the `Calls`.
@@ -94,6 +142,12 @@ pub fn stop_checks_after(time: Duration, take attempt: Attempt) {
 }
 
 // Reports
+
+pub fn endings(report: Report) -> List<Ending> { report.attempts.map(attempt => attempt.ending) }
+
+pub fn states(report: Report) -> List<List<CheckState>> {
+  report.attempts.map(attempt => attempt.record.checks.map(check => check.state))
+}
 
 pub fn first_check(report: Report) -> CheckRecord { report.attempts[0].record.checks[0] }
 

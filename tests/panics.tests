@@ -1,11 +1,12 @@
-// What becomes of a runbook when its caller's code panics.
+// What becomes of a runbook when an action, a check or the operator panics.
 
 import runs
 import sim
 import tasks
-import verifiers { Attempt, Checks, Ending, Outcome, Report, Step }
+import verifiers { Attempt, Checks, Ending, Outcome, Report, Step, TryRecord }
 import ./helpers {
-  Diary, Site, complete_or_abort, ignore_every_cancel, panic_if_canceled, run_step,
+  Diary, Site, complete_or_abort, endings, ignore_every_cancel, panic_if_canceled, plain_step,
+  run_check, run_step, states, step_checked_by,
 }
 
 with Site = Diary {}
@@ -29,7 +30,7 @@ fn restart(edit checks: Checks) -> Outcome {
   noted("killed {process_ids[0]}")
 }
 
-fn three_steps() -> List<Step> {
+fn steps_with_a_bug() -> List<Step> {
   [
     Step { name: "drain", action: drain },
     Step { name: "restart", action: restart },
@@ -45,7 +46,7 @@ fn complete_or(take attempt: Attempt, give_up: fn(take Attempt)) {
 fn run_with_one_panic(give_up: scope fn(take Attempt)) -> Report {
   sim.set_max_delay(0ms)
   sim.allow_panics(1)
-  verifiers.run(three_steps, attempt => complete_or(attempt, give_up))
+  verifiers.run(steps_with_a_bug, attempt => complete_or(attempt, give_up))
 }
 
 fn timed_endings(report: Report) -> List<(Ending, Duration)> {
@@ -203,6 +204,55 @@ test "a run that an action starts outlasts its panic, and run waits for it" {
   )
 
   expect report.attempts[0].ended_at < 1m and Site.lines() == ["woke"]
+}
+
+test "a check that panics has failed, and the others go on" {
+  sim.allow_panics(1)
+  delay = each(0s, 5s)
+  report = run_step(
+    checks => {
+      checks.add("broken", after: delay, () => panic("a bug in the check"))
+      checks.add("sound", after: 10s, () => :ok)
+      :ok
+    },
+    attempt => {
+      expect attempt.wait() == :failed
+      _ = tasks.sleep(1m)
+      complete_or_abort(attempt)
+    },
+  )
+
+  expect states(report) == [[:failed("it panicked"), :passed]] and endings(report) == [:aborted]
+}
+
+test "the report says when a check started, and when it panicked" {
+  sim.set_max_delay(0ms)
+  sim.allow_panics(1)
+  report = verifiers.run(
+    () => [
+      plain_step("drain"),
+      step_checked_by(() => {
+        _ = tasks.sleep(3s)
+        panic("a bug in the check")
+      }),
+    ],
+    complete_or_abort,
+  )
+
+  check = report.attempts[1].record.checks[0]
+  expect check.state == :failed("it panicked")
+    and check.started_at == 2s
+    and check.finished_at == 5s
+  expect check.tries
+    == [TryRecord { started_at: 2s, finished_at: 5s, outcome: :failed("it panicked") }]
+}
+
+test "a check that panics has failed, even if its task panics again as it records that" {
+  sim.allow_panics(1)
+  simulate(replay: "task_panic(Journal.fail_unfinished_check, 1)", () => {
+    report = run_check(() => panic("a bug in the check"), complete_or_abort)
+    expect states(report) == [[:failed("it panicked")]] and endings(report) == [:aborted]
+  })
 }
 
 fn drain_slowly(edit checks: Checks) -> Outcome {

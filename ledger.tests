@@ -264,7 +264,7 @@ test "a check that's asked again still waits for its pause" {
   expect ledger.start_try(queue_again, 15s) == :too_early(4s)
 }
 
-test "it still waits for its delay, and never ran if its attempt ends first" {
+test "a check that's asked again waits for its delay, and never ran if its attempt ends first" {
   var ledger = with_policy(Policy {})
   ledger.fail_unfinished_check(queue, "it was stopped", 4s)
   expect ledger.begin_round(0, 0) == queue_again
@@ -273,7 +273,7 @@ test "it still waits for its delay, and never ran if its attempt ends first" {
   expect ledger.end_attempt(:aborted, 6s) and ledger.ended_states() == [[:never_ran]]
 }
 
-test "a pass from before it failed doesn't count" {
+test "a pass from before a check failed and was asked again doesn't count" {
   var ledger = with_policy(Policy { passes: 2 })
   expect ledger.start_try(queue, 13s) == :granted and ledger.finish_try(queue, :ok, 13s)
   ledger.fail_unfinished_check(queue, "it was stopped", 13.5s)

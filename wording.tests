@@ -73,12 +73,12 @@ test last_line {
   :interrupted         => "Runbook interrupted"
 }
 
-test "only a runbook that completed is said to have" {
+test "only a runbook that completed is said to have completed" {
   conclusion = each(Conclusion.all)
   expect last_line(conclusion).contains("completed") == (conclusion is :completed)
 }
 
-test "only a check that passed is said to have" {
+test "only a check that passed is said to have passed" {
   state = each(CheckState.waiting, :running, :passed, :failed("no"), :never_ran, :discarded)
   text = check_text(CheckRecord { name: "port", delay: 0s, earliest: 0s, state })
   expect text.contains("passed") == (state is :passed)
@@ -142,7 +142,7 @@ test "tries are listed if there's a window, or more than one pass is needed" {
   expect try_lines(check_with_tries(policy, [])).is_empty()
 }
 
-test "or if the check had failed and was asked again, even if no new try has started" {
+test "tries are listed if the check had failed and was asked again, even with no new try" {
   check = CheckRecord {
     ..check_with_tries(Policy {}, [:failed("busy")]),
     round: 1,

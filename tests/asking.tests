@@ -125,7 +125,7 @@ test "asking changes nothing while a try is under way" {
   expect first_check(report).state == :passed and first_check(report).finished_at == 15s
 }
 
-test "a retry discards the new try, and keeps the old one" {
+test "a retry discards the try that was asked for, and keeps the one before it" {
   report = run_timed(slow_port, attempt => {
     if attempt.record().position.number > 1 { return complete_or_abort(attempt) }
     unverified = keep_asking_until_12s(attempt)
@@ -183,7 +183,7 @@ test "asking does nothing if the action failed" {
   expect attempt_lines(report)[2..] == ["  check disk: due at 0.000s, never ran"]
 }
 
-test "or if every check has passed" {
+test "asking does nothing if every check has passed" {
   report = run_timed(
     checks => checks.add("disk", after: 0s, disk_is_mounted),
     attempt => {
@@ -212,7 +212,7 @@ test "asking doesn't cut a check's delay short, even if it had been stopped" {
   expect Calls.times("disk") == [1m] and report.conclusion == :completed
 }
 
-test "or its pause, whether or not it had failed" {
+test "asking doesn't cut a check's pause short, whether or not it had failed" {
   window = each(0s, 1h)
   report = run_timed(
     checks => checks.add("port", after: 0s, window, pause: 40s, port_opens_at_30s),
@@ -294,7 +294,7 @@ test "a try that holds off its stop is still under way, so no other starts besid
   ]
 }
 
-test "a new try has its time limit" {
+test "a try that was asked for has its check's time limit" {
   report = run_timed(
     checks => checks.add("port", after: 0s, time_limit: 2s, () => {
       _ = tasks.sleep(1h)
@@ -399,7 +399,7 @@ test "if memory runs out as a check is restarted, it fails, and can be asked aga
   })
 }
 
-test "if it runs out as the checks are started or stopped, asking does nothing, and nobody waits" {
+test "if memory runs out as checks are started or stopped, asking does nothing, and nobody waits" {
   simulate(replay: "task_panic(Runs.offer, {each(1..=4)})", () => {
     report = run_timed(disk_and_port, attempt => {
       sleep_until(10s)

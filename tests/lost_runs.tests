@@ -80,7 +80,7 @@ test "every task that waits hears of a lost check at once, and the other checks 
   expect checks.map(check => check.finished_at) == [some(4s), some(1s)]
 }
 
-test "an operator that never waits sees that it failed, and can ask it again" {
+test "an operator that never waits sees that a lost check failed, and can ask it again" {
   reads_record = each(false, true)
   checks = with_the_disk_check_lost(attempt => {
     _ = tasks.sleep(1m)

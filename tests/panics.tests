@@ -68,7 +68,7 @@ test "an operator can abort after an action's panic, and gets the whole report" 
   expect Site.lines() == ["restart"]
 }
 
-test "it can retry, and only the new attempt's check runs" {
+test "an operator can retry after an action's panic, and only the new attempt's check runs" {
   report = run_with_one_panic(attempt => attempt.retry())
   expect timed_endings(report)
     == [(:completed, 2s), (:retried, 5s), (:completed, 9s), (:completed, 9s)]
@@ -80,7 +80,7 @@ test "it can retry, and only the new attempt's check runs" {
   expect Site.lines() == ["restart", "restart", "killed 4021", "port answers", "undrain"]
 }
 
-test "it can skip the step" {
+test "an operator can skip the step after an action's panic" {
   report = run_with_one_panic(attempt => attempt.skip("restarted by hand"))
   expect timed_endings(report)
     == [(:completed, 2s), (:skipped("restarted by hand"), 5s), (:completed, 5s)]
@@ -135,7 +135,7 @@ fn cancel_after_10s(cancel: Cancel, run: fn() -> Report) -> Report {
   }
 }
 
-test "so is one that goes on trying to wait, which the runtime ends with a panic" {
+test "an action that goes on trying to wait after a cancel is reported as having panicked" {
   report = cancel_after_10s(
     each(Cancel.all),
     () => run_step(_ => ignore_every_cancel(), attempt => attempt.retry()),
@@ -279,7 +279,7 @@ test "an operator's panic is its caller's, and no check or step starts after it"
   expect Site.lines().is_empty()
 }
 
-test "so is a panic in the function that lists the steps" {
+test "a panic in the function that lists the steps is its caller's" {
   sim.allow_panics(1)
   expect tasks.isolated(
     () => verifiers.run(() => panic("a bug in the list"), attempt => attempt.abort())

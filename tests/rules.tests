@@ -458,14 +458,14 @@ test "if no task is resumed late, each try starts just when it's due" (plans: Pl
 
 // A panic in a check's task rightly fails a check whose plan says that it passes. So these
 // leave out that fault, and the last test is for it.
-test "they hold for two runbooks at once, in any order of tasks" (first: Plans, second: Plans) {
+test "the rules hold for two runbooks at once, in any task order" (first: Plans, second: Plans) {
   allow_planned_panics(first + second)
   simulate(except: [:task_panic], () => {
     _ = tasks.all(() => run_and_judge(0, first), () => run_and_judge(1, second))
   })
 }
 
-test "they hold when a retry comes just as checks are due to start and to answer" {
+test "the rules hold when a retry comes just as checks are due to start and to answer" {
   racing = AttemptPlan {
     action_takes: :instant,
     action_end: :succeeded,
@@ -484,7 +484,7 @@ test "they hold when a retry comes just as checks are due to start and to answer
   simulate(except: [:task_panic], () => run_and_judge(0, [racing, racing, racing]))
 }
 
-test "and when it comes just as a pause ends, or a try reaches its time limit" {
+test "the rules hold when a retry comes just as a pause ends, or a try reaches its time limit" {
   trying = Trying { window: :long, pause: :short, passes: 2, time_limit: :short }
   racing = AttemptPlan {
     ..plan_of([], 0),
@@ -499,7 +499,7 @@ test "and when it comes just as a pause ends, or a try reaches its time limit" {
   simulate(except: [:task_panic], () => run_and_judge(0, [racing, racing]))
 }
 
-test "and when the operator asks just as checks fail, reach a pause's end or are due" {
+test "the rules hold when the operator asks just as checks fail, reach a pause's end or are due" {
   fails_twice: TryPlans = [
     TryPlan { takes: :short, passes: false },
     TryPlan { takes: :instant, passes: false },
@@ -561,7 +561,7 @@ test "no check passes once it has been stopped" (checks: CheckPlans, patience: S
   simulate(except: [:task_panic], () => stop_and_judge(checks, patience))
 }
 
-test "none does when the stop comes just as checks are due to start and to answer" {
+test "no check passes after a stop that comes just as checks are due to start and to answer" {
   checks = [
     CheckPlan { delay: :short, tries: [TryPlan { takes: :instant, passes: true }] },
     CheckPlan { delay: :instant, tries: [TryPlan { takes: :short, passes: true }] },

@@ -56,13 +56,13 @@ fn panic_in_cleanup() -> Outcome {
   :ok
 }
 
-test "so has one whose cleanup panics as it's stopped" {
+test "a check whose cleanup panics as it's stopped has failed" {
   sim.allow_panics(1)
   report = run_check(panic_in_cleanup, attempt => stop_checks_after(100ms, attempt))
   expect states(report) == [[:failed("it panicked")]] and endings(report) == [:aborted]
 }
 
-test "so has one that goes on trying to wait, which the runtime ends with a panic" {
+test "a check that goes on trying to wait after a stop is reported as having panicked" {
   report = run_check(ignore_every_cancel, attempt => stop_checks_after(100ms, attempt))
   expect states(report) == [[:failed("it panicked")]] and endings(report) == [:aborted]
 }
@@ -79,7 +79,7 @@ test "a stop doesn't reach the next attempt's checks" {
   expect states(report) == [[:failed("it was stopped")], [:passed]]
 }
 
-test "a check that had passed before the stop still has" {
+test "a stop doesn't fail a check that had already passed" {
   probes = [Probe { name: "quick", delay: 0s }, Probe { name: "slow", delay: 0s, takes: 1s }]
   sim.set_max_delay(0ms)
   report = run_probes(probes, attempt => stop_checks_after(100ms, attempt))

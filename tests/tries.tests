@@ -52,7 +52,7 @@ test "a check keeps trying until it passes, and its attempt is pending meanwhile
   expect report.conclusion == :completed and report.attempts[0].ended_at == 25s
 }
 
-test "it fails as soon as its next try wouldn't be due by the window's close" {
+test "a check fails as soon as its next try wouldn't be due by the window's close" {
   (window, times) = each((30s, [5s, 15s, 25s, 35s][..]), (29s, [5s, 15s, 25s][..]))
   report = run_timed(
     checks => checks.add("queue empty", after: 5s, window, pause: 10s, () => queue_empties_at(1h)),
@@ -124,7 +124,7 @@ test "a retry ends a check's tries, and the new attempt starts with no passes" {
   ]
 }
 
-test "the new attempt has a new window" {
+test "a check has a new window in each attempt" {
   report = run_timed(
     checks => checks.add("queue empty", after: 0s, window: 2s, () => queue_empties_at(4s)),
     attempt => {
@@ -160,7 +160,7 @@ test "a try that panics fails its check at once, and the others keep trying" {
   expect slow.state == :passed and slow.tries.size == 4
 }
 
-test "so does a try that's stopped, with the failure that it gives, if any" {
+test "a try that's stopped fails its check at once, with the failure that it gives, if any" {
   (outcome, why) = each((Outcome.ok, "it was stopped"), (jobs_left, "3 jobs are left"))
   report = run_timed(
     checks => checks.add("queue empty", after: 0s, window: 1h, passes: 2, () => {
@@ -309,7 +309,7 @@ test "a try that panics past its time limit fails its check at once" {
   expect first_check(report).tries == [tried(0s, 5s, :failed("it panicked"))]
 }
 
-test "so does one that goes on trying to wait, which the runtime ends with a panic" {
+test "a try that goes on trying to wait past its time limit panics, and fails its check at once" {
   report = run_timed(
     checks => checks.add("port", after: 0s, window: 1h, time_limit: 2s, ignore_every_cancel),
     complete_or_abort,
@@ -318,7 +318,7 @@ test "so does one that goes on trying to wait, which the runtime ends with a pan
   expect first_check(report).state == :failed("it panicked") and first_check(report).tries.size == 1
 }
 
-test "so does one that's stopped, before its time limit or past it" {
+test "a try that's stopped fails its check at once, before its time limit or past it" {
   (outcome, why) = each((Outcome.ok, "it was stopped"), (jobs_left, "3 jobs are left"))
   stopped_at = each(1s, 2s, 3s)
   report = run_timed(

@@ -88,7 +88,7 @@ test "an operator that polls without waiting doesn't starve the checks" {
   expect endings(report) == [:completed]
 }
 
-test "nor does one that goes on waiting after a failure" {
+test "an operator that goes on waiting after a failure doesn't starve the other checks" {
   report = run_step(
     checks => {
       checks.add("port", after: 0s, () => :failed("refused"))

@@ -129,7 +129,7 @@ test "a try gets 5 s past any cancel or deadline, however it holds that off" {
   expect Clock.monotonic() - began == 6s
 }
 
-test "so does a run that a canceled runbook's action has started" {
+test "a run that an action has started gets 5 s past the runbook's cancel" {
   sim.set_max_delay(0ms)
   run_and_cancel(each(Cancel.all), () => {
     _ = restart(

@@ -338,18 +338,28 @@ test "several tasks can ask and wait at once, and their deadlines don't reach th
   expect Calls.times("port") == [0s, 10s] and report.conclusion == :completed
 }
 
-// An added package's checks are stopped 5 s after the cancel, as test/added/ shows.
-test "inside this project, a canceled runbook's checks go on, and its operator can still ask" {
-  report = tasks.limit_waits(1s, () => run_timed(disk_and_port, attempt => {
-    tasks.uncanceled(1h, () => {
-      ask_at(40s, attempt)
-      expect attempt.wait() == :passed
-    })
+fn port_opens_on_second_try() -> Outcome {
+  if Calls.note("port") == 1 { refused } else { :ok }
+}
 
-    complete_or_abort(attempt)
-  }))
+// The deadline is at 1 s, so all of this is inside the 5 s that checks get past it.
+test "a canceled runbook's checks go on for a while, and its operator can still ask" {
+  report = tasks.limit_waits(
+    1s,
+    () => run_timed(
+      checks => checks.add("port answers", after: 2s, port_opens_on_second_try),
+      attempt => {
+        tasks.uncanceled(1h, () => {
+          ask_at(5s, attempt)
+          expect attempt.wait() == :passed
+        })
 
-  expect report.conclusion == :completed
+        complete_or_abort(attempt)
+      },
+    ),
+  )
+
+  expect Calls.times("port") == [2s, 5s] and report.conclusion == :completed
 }
 
 // However few turns the check's task has had since it failed.
@@ -358,11 +368,7 @@ test "asking as soon as a check has failed counts, and so does a stop that follo
   stops = each(false, true)
   simulate(except: [:task_panic], () => {
     _ = run_timed(
-      checks => checks.add("port", after: 0s, () => if Calls.note("port") == 1 {
-        refused
-      } else {
-        :ok
-      }),
+      checks => checks.add("port", after: 0s, port_opens_on_second_try),
       attempt => {
         for _ in 0..turns { _ = tasks.sleep(0s) }
         if attempt.record().status() is :pending { _ = attempt.wait() }

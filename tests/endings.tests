@@ -27,14 +27,14 @@ test "a retry drops a waiting check, and discards a running one's result" {
   expect states(report) == [[:discarded, :never_ran], [:passed, :passed]]
 }
 
-// These two hold off a cancel for longer than the 5 s that a try gets once the package is added.
+// The first try says `:ok` at 14 s, which is 4 s after the retry, while the second is under way.
 test "a check that ignores its cancel can't answer for the next attempt" {
   sim.set_max_delay(0ms)
   report = run_step(checks => {
     is_first = Site.lines().is_empty()
     Site.note("restart")
     checks.add("port", after: 0s, () => {
-      hold_off_cancel(1m)
+      hold_off_cancel(14s)
       Site.note("answered")
       if is_first { :ok } else { :failed("refused") }
     })
@@ -44,7 +44,7 @@ test "a check that ignores its cancel can't answer for the next attempt" {
 
   expect Site.lines() == ["restart", "restart", "answered", "answered"]
   expect states(report) == [[:discarded], [:failed("refused")]]
-  expect endings(report) == [:retried, :aborted] and report.attempts[1].ended_at == 70s
+  expect endings(report) == [:retried, :aborted] and report.attempts[1].ended_at == 24s
 }
 
 test "run returns only once a check that ignores its cancel has ended" {
@@ -52,7 +52,7 @@ test "run returns only once a check that ignores its cancel has ended" {
   began = Clock.monotonic()
   report = run_check(
     () => {
-      hold_off_cancel(1m)
+      hold_off_cancel(14s)
       :ok
     },
     attempt => {
@@ -62,7 +62,7 @@ test "run returns only once a check that ignores its cancel has ended" {
   )
 
   expect states(report) == [[:discarded]] and report.attempts[0].ended_at == 10s
-  expect Clock.monotonic() - began == 1m
+  expect Clock.monotonic() - began == 14s
 }
 
 test "a stale check that panics as it's canceled is discarded like any other" {

@@ -2,8 +2,8 @@
 
 import sim
 import ./tests/helpers {
-  Diary, Probe, Site, checked_step, complete_or_abort, endings, first_check, plain_step, run_check,
-  run_probes, run_step, states, three_steps,
+  Diary, Probe, Site, attempt_lines, checked_step, complete_or_abort, endings, first_check,
+  plain_step, run_check, run_probes, run_step, states, three_steps,
 }
 
 with Site = Diary {}
@@ -38,6 +38,24 @@ test "an operator retries, skips and aborts" {
   expect Site.lines() == ["drain", "drain", "restart"]
   expect endings(report) == [:retried, :skipped("drained by hand"), :aborted]
   expect report.conclusion == :aborted and report.not_reached == ["switch"]
+}
+
+test "steps with the same name are told apart by their places" {
+  report = run(
+    () => List.filled_by(3, _ => Step { name: "restart", action: _ => :ok }),
+    attempt => {
+      if attempt.record().position.step_index == 0 {
+        complete_or_abort(attempt)
+      } else {
+        attempt.abort()
+      }
+    },
+  )
+
+  expect report.attempts.map(attempt => attempt.record.position)
+    == [Position { step_index: 0, number: 1 }, Position { step_index: 1, number: 1 }]
+  expect endings(report) == [:completed, :aborted]
+  expect "{report}".count("restart: not reached") == 1 and "{report}".ends_with("\nRunbook aborted")
 }
 
 test "a failed action's attempt comes back from complete" {
@@ -162,6 +180,12 @@ test "two checks with the same name both count" {
   })
 
   expect states(report) == [[:passed, :failed("refused"), :passed]]
+}
+
+test "a check that fails with an empty text has failed all the same" {
+  report = run_check(() => :failed(""), complete_or_abort)
+  expect states(report) == [[:failed("")]] and endings(report) == [:aborted]
+  expect attempt_lines(report)[2].ends_with(", failed: ")
 }
 
 test "a failed action's checks never run" {

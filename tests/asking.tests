@@ -241,6 +241,25 @@ test "a check in a pause keeps its passes, and one that had been stopped there d
   expect Calls.times("disk") == if is_stopped { [0s, 10s, 20s][..] } else { [0s, 10s][..] }
 }
 
+test "a check that was stopped in a pause and asked again has all of its passes on one line" {
+  report = run_timed(
+    checks => checks.add("disk", after: 0s, pause: 2s, passes: 2, disk_is_mounted),
+    attempt => {
+      sleep_until(1s)
+      runs.stop_all()
+      expect attempt.wait() == :failed
+      ask_at(1s, attempt)
+      complete_or_abort(attempt)
+    },
+  )
+
+  check = first_check(report)
+  expect report.conclusion == :completed and report.attempts[0].ended_at == 4s
+  expect check.round == 1 and check.earlier_tries == 1
+  expect check.tries.map(each => each.started_at) == [0s, 2s, 4s]
+  expect attempt_lines(report)[3..] == ["    tries 1 to 3: ran from 0.000s to 4.000s, passed"]
+}
+
 test "a failed check can be asked again after any number of stops" {
   stops = each(1, 3)
   report = run_timed(disk_and_port, attempt => {

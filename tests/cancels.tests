@@ -2,7 +2,7 @@
 
 import sim
 import tasks
-import verifiers { Attempt, Checks, Outcome, Step }
+import verifiers { Attempt, Checks, Outcome, Step, Verdict }
 import ./helpers {
   Diary, Probe, Site, checked_step, complete_or_abort, endings, hold_off_cancel, panic_if_canceled,
   plain_step, run_check, run_step, states, three_steps,
@@ -39,6 +39,67 @@ test "a runbook that's already canceled starts nothing" {
 
   expect Site.lines().is_empty() and report.attempts.is_empty()
   expect report.conclusion == :interrupted and report.not_reached == ["drain", "restart", "switch"]
+}
+
+test "a runbook with no steps completes, even if it's already canceled" {
+  report = tasks.limit_waits(1s, () => {
+    _ = tasks.sleep(1m)
+    verifiers.run(
+      () => [],
+      attempt => {
+        Site.note("operated")
+        attempt.abort()
+      },
+    )
+  })
+
+  lines = "{report}".lines().map(line => "{line}")
+  expect Site.lines().is_empty() and lines.size == 2 and lines[1] == "Runbook completed"
+}
+
+test "past a deadline, a wait returns the verdict if there is one, and otherwise canceled" {
+  (delay, outcome, verdict) = each(
+    (0s, Outcome.ok, Verdict.passed),
+    (0s, Outcome.failed("refused"), Verdict.failed),
+    (1m, Outcome.ok, Verdict.canceled),
+  )
+
+  sim.set_max_delay(0ms)
+  _ = tasks.limit_waits(
+    1s,
+    () => run_step(
+      checks => {
+        checks.add("port", after: delay, () => outcome)
+        :ok
+      },
+      attempt => {
+        expect tasks.sleep(1h) is :timed_out
+        expect attempt.wait() == verdict and attempt.wait_for_all() == verdict
+        attempt.abort()
+      },
+    ),
+  )
+}
+
+test "a runbook whose last step is skipped at its deadline has finished, and wasn't interrupted" {
+  sim.set_max_delay(0ms)
+  report = tasks.limit_waits(
+    1s,
+    () => run_step(
+      checks => {
+        checks.add("port", after: 1m, () => :ok)
+        :ok
+      },
+      attempt => {
+        _ = attempt.wait()
+        attempt.skip("checked by hand")
+      },
+    ),
+  )
+
+  expect endings(report) == [:skipped("checked by hand")] and report.attempts[0].ended_at == 1s
+  expect states(report) == [[:never_ran]]
+  expect "{report}".ends_with("\nRunbook finished, with skipped steps")
 }
 
 const ctrl_c = tasks.Notify.new()

@@ -179,3 +179,34 @@ test "checks outlast a cancel that's held off around the whole runbook" {
     expect tasks.uncanceled(forever, () => verify_after(1m)).conclusion == :completed
   })
 }
+
+fn find_node(panics_until: MonotonicTime) -> Outcome {
+  if Clock.monotonic() < panics_until { panic("no such node") }
+  :ok
+}
+
+test "a panic inside README.md's `explained` is an ordinary failure, so its check tries again" {
+  sim.set_max_delay(0ms)
+  sim.allow_panics(1)
+  mended_at = Clock.monotonic() + 1s
+  report = restart(
+    checks => checks.add(
+      "node",
+      after: 0s,
+      window: 10s,
+      () => explained(() => find_node(mended_at)),
+    ),
+    attempt => {
+      wait_for(:passed, attempt)
+      complete_now_or_abort(attempt)
+    },
+  )
+
+  [first, second] = first_check(report).tries else panic("there should be two tries")
+  expect first.finished_at == 0s
+    and first.outcome is some(:failed(why))
+    and why.starts_with("Panic at src/main.tests:")
+    and why.ends_with(": no such node")
+  expect second == verifiers.TryRecord { started_at: 1s, finished_at: 1s, outcome: :ok }
+  expect report.conclusion == :completed
+}

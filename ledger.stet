@@ -165,6 +165,17 @@ fn schedule(check: Registered, action: ActionRecord) -> CheckRecord {
   }
 }
 
+// The check with this id, or none if its attempt has ended or it has begun another round. It isn't
+// a method, since one that lends a place would have to be left out of the claims on every method.
+fn find_check(ledger: Ledger, id: CheckId) -> edit CheckRecord? {
+  edit record = try ledger.open
+  edit check = try record.checks.get(id.index)
+  if id.attempt != ledger.ended.size or id.round != check.round { return none }
+  check
+}
+
+fn is_unfinished(check: CheckRecord) -> Bool { check.state is :waiting | :running }
+
 // Asks whether a check may be tried now. If so, the try is recorded as under way.
 pub fn Ledger.start_try(edit self, id: CheckId, now: Elapsed) -> Permission {
   claim (result is :granted)
@@ -206,14 +217,12 @@ pub fn Ledger.start_try(edit self, id: CheckId, now: Elapsed) -> Permission {
   claim if id.attempt < @ended.size { result is :refused }
   claim changes_only(old self, self, id)
 
-  if id.attempt != @ended.size { return :refused }
-  edit record = @open else return :refused
-  edit check = record.checks.get(id.index) else return :refused
-  if id.round != check.round { return :refused }
-  if check.state is not :waiting and check.state is not :running { return :refused }
+  action_end = @open?.action.ended_at else return :refused
+  edit check = find_check(edit self, id) else return :refused
+  if not is_unfinished(check) { return :refused }
   if check.tries.last() is some(TryRecord { outcome: none, .. }) { return :refused }
 
-  settled_for = now - record.action.ended_at
+  settled_for = now - action_end
   if settled_for < check.delay { return :too_early(check.delay - settled_for) }
 
   if check.tries.last()?.finished_at is some(finished_at) {
@@ -258,10 +267,8 @@ pub fn Ledger.finish_try(edit self, id: CheckId, take answer: Outcome, now: Elap
   claim if id.attempt < @ended.size { identical(self, old self) }
   claim changes_only(old self, self, id)
 
-  if id.attempt != @ended.size { return false }
-  edit record = @open else return false
-  edit check = record.checks.get(id.index) else return false
-  if id.round != check.round { return false }
+  action_end = @open?.action.ended_at else return false
+  edit check = find_check(edit self, id) else return false
   some(TryRecord { started_at, outcome: none, .. }) = check.tries.last() else return false
 
   is_late = check.policy.time_limit is some(limit) and now - started_at >= limit
@@ -269,7 +276,7 @@ pub fn Ledger.finish_try(edit self, id: CheckId, take answer: Outcome, now: Elap
   finish_open_try(edit check.tries, outcome, now)
   check.state = match take outcome {
     :ok if has_enough_passes(check) => :passed
-    :failed(why) if not has_time_to_try_again(check, record.action, now) => :failed(why)
+    :failed(why) if not has_time_to_try_again(check, action_end, now) => :failed(why)
     else => return true
   }
 
@@ -283,8 +290,8 @@ fn has_enough_passes(check: CheckRecord) -> Bool {
 }
 
 // This is in whole microseconds, since a sum of Durations stops at the end of their range.
-fn has_time_to_try_again(check: CheckRecord, action: ActionRecord, now: Elapsed) -> Bool {
-  closes_at = action.ended_at.micros() + check.delay.micros() + check.policy.window.micros()
+fn has_time_to_try_again(check: CheckRecord, action_end: Elapsed, now: Elapsed) -> Bool {
+  closes_at = action_end.micros() + check.delay.micros() + check.policy.window.micros()
   now.micros() + check.policy.pause.micros() <= closes_at
 }
 
@@ -306,11 +313,8 @@ pub fn Ledger.fail_unfinished_check(edit self, id: CheckId, take why: Text, now:
 
   claim changes_only(old self, self, id)
 
-  if id.attempt != @ended.size { return }
-  edit record = @open else return
-  edit check = record.checks.get(id.index) else return
-  if id.round != check.round { return }
-  if check.state is not :waiting and check.state is not :running { return }
+  edit check = find_check(edit self, id) else return
+  if not is_unfinished(check) { return }
 
   finish_open_try(edit check.tries, :failed(why), now)
   check.finished_at = now
@@ -429,7 +433,7 @@ pub fn Ledger.open_status(self) -> Status {
 pub fn Ledger.has_unfinished_checks(self) -> Bool {
   claim result == (@open is some(record) and any check in record.checks { is_live(check) })
 
-  @open is some(record) and record.checks.any(check => check.state is :waiting | :running)
+  @open is some(record) and record.checks.any(is_unfinished)
 }
 
 // The ids of the checks that are waiting or running.
@@ -445,7 +449,7 @@ pub fn Ledger.unfinished_checks(self) -> List<CheckId> {
       ids.has(id) == (id.index < index and @check(id) is some(seen) and is_live(seen))
     }
 
-    if check.state is :waiting | :running {
+    if is_unfinished(check) {
       ids.push(CheckId { attempt: @ended.size, index, round: check.round })
     }
   }

@@ -19,58 +19,34 @@ pub type Ledger {
   pub readonly ended: List<EndedAttempt> = [],
   pub readonly open: AttemptRecord? = none,
 }
-  claim if @open is some(record) { keeps_delays(record) }
-  claim every attempt in @ended { keeps_delays(attempt.record) }
+  // No check starts before its delay has passed, or at all if its action failed.
+  claim @every_record(keeps_delays)
 
   // Whatever its delay, no check can look at a system that its action is still changing.
-  claim if @open is some(record) { checks_follow_action(record) }
-  claim every attempt in @ended { checks_follow_action(attempt.record) }
+  claim @every_record(checks_follow_action)
 
+  // No try starts before its delay or its pause has passed, and none passes past its time limit.
+  claim @every_record(record => every check in record.checks {
+    tries_keep_time(record.action, check)
+  })
+
+  // A check has a finish exactly when it has passed or failed, and no start while it's waiting.
+  claim @every_check(has_its_times)
+
+  // A check never has two tries under way, or one once it has passed or failed.
+  claim @every_check(has_its_tries)
+
+  // No lucky or late answer passes a check.
+  claim @every_check(check => check.state is not :passed or has_earned_its_pass(check))
+
+  // A step is only completed if its action succeeded and every check passed.
   claim every attempt in @ended {
     if attempt.ending is :completed { is_verified(attempt.record) }
   }
+
+  // No check is left waiting or running once its attempt has ended.
   claim every attempt in @ended {
     every check in attempt.record.checks { not is_live(check) }
-  }
-
-  claim if @open is some(record) {
-    every check in record.checks { has_its_times(check) }
-  }
-  claim every attempt in @ended {
-    every check in attempt.record.checks { has_its_times(check) }
-  }
-
-  claim if @open is some(record) {
-    every check in record.checks { has_its_tries(check) }
-  }
-  claim every attempt in @ended {
-    every check in attempt.record.checks { has_its_tries(check) }
-  }
-
-  // A check never has two tries under way.
-  claim if @open is some(record) {
-    every check in record.checks {
-      every at, each in check.tries { each.outcome is not none or at == check.tries.size - 1 }
-    }
-  }
-
-  // No lucky or late answer passes a check.
-  claim if @open is some(record) {
-    every check in record.checks {
-      if check.state is :passed { has_earned_its_pass(check) }
-    }
-  }
-  claim every attempt in @ended {
-    every check in attempt.record.checks {
-      if check.state is :passed { has_earned_its_pass(check) }
-    }
-  }
-
-  claim if @open is some(record) {
-    every check in record.checks { tries_keep_time(record.action, check) }
-  }
-  claim every attempt in @ended {
-    every check in attempt.record.checks { tries_keep_time(attempt.record.action, check) }
   }
 
   // A check is only cut off by its action's failure, or by its attempt's end.
@@ -503,6 +479,15 @@ fn Ledger.conclusion(self, step_count: Size) -> Conclusion {
 }
 
 // The claims above are written in these terms.
+
+// Whether a rule holds for the open attempt, and for each one that has ended.
+spec fn Ledger.every_record(self, rule: fn(AttemptRecord) -> Bool) -> Bool {
+  (if @open is some(record) { rule(record) }) and every attempt in @ended { rule(attempt.record) }
+}
+
+spec fn Ledger.every_check(self, rule: fn(CheckRecord) -> Bool) -> Bool {
+  @every_record(record => every check in record.checks { rule(check) })
+}
 
 // The check with this id, if it belongs to the open attempt and is in this round.
 spec fn Ledger.check(self, id: CheckId) -> CheckRecord? {

@@ -21,13 +21,15 @@ pub type Passes = Int where it >= 1
 // A try that takes this long has failed.
 pub type TimeLimit = Duration where it > 0s
 
+pub const default_window = 0s
 pub const default_pause = 1s
+pub const default_passes = 1
 
 // How a check is tried. With the defaults, it's tried once.
 pub data Policy {
-  window: Window = 0s,
+  window: Window = default_window,
   pause: Pause = default_pause,
-  passes: Passes = 1,
+  passes: Passes = default_passes,
   time_limit: TimeLimit? = none,
 }
 

@@ -41,11 +41,11 @@ pub data Step { name: Text, action: later fn(edit Checks) -> Outcome }
 // `enroll` tells the Roster of a check. An action's code can't reach that port itself.
 pub unique type Checks { list: List<Check>, enroll: later nonblocking fn(Registered) }
 
-type Check { name: Text, delay: Delay, policy: Policy, probe: later fn() -> Outcome }
+type Check { registered: Registered, probe: later fn() -> Outcome }
 
 // The ledger judges whether a try was in time, since one that never waits isn't cut short.
 fn Check.run(self) -> Outcome {
-  limit = @policy.time_limit else return @probe()
+  limit = @registered.policy.time_limit else return @probe()
   tasks.limit_waits(limit, () => @probe())
 }
 
@@ -65,27 +65,28 @@ pub fn Checks.add(
   edit self,
   take name: Text,
   after: Delay,
-  window: Window = 0s,
+  window: Window = records.default_window,
   pause: Pause = records.default_pause,
-  passes: Passes = 1,
+  passes: Passes = records.default_passes,
   time_limit: TimeLimit? = none,
   take probe: later fn() -> Outcome,
 ) {
   // No check is dropped or merged with another, and its delay and policy are kept exactly.
   claim @list.size == old @list.size + 1
     and @list.last() is some(added)
-    and added.name == old name
-    and added.delay == after
-    and added.policy == Policy { window, pause, passes, time_limit }
-  claim every at, check in old @list {
-    @list[at].name == check.name
-      and @list[at].delay == check.delay
-      and @list[at].policy == check.policy
+    and added.registered.name == old name
+    and added.registered.delay == after
+    and added.registered.policy == Policy { window, pause, passes, time_limit }
+  claim every at, check in old @list { @list[at].registered == check.registered }
+
+  registered = Registered {
+    name,
+    delay: after,
+    policy: Policy { window, pause, passes, time_limit },
   }
 
-  policy = Policy { window, pause, passes, time_limit }
-  @enroll(Registered { name, delay: after, policy })
-  @list.push(Check { name, delay: after, policy, probe })
+  @enroll(registered)
+  @list.push(Check { registered, probe })
 }
 
 // Each call of `run` has a ledger of its own.
@@ -197,13 +198,7 @@ fn begin_attempt(step: Step, origin: MonotonicTime) -> Attempt {
     var checks = Checks { list: [], enroll: check => Roster.add(check) }
     outcome = perform(step, edit checks)
     action = ActionRecord { started_at, ended_at: since(origin), outcome }
-
-    registered = checks.list.map(check => Registered {
-      name: check.name,
-      delay: check.delay,
-      policy: check.policy,
-    })
-
+    registered = checks.list.map(check => check.registered)
     attempt = Journal.open_attempt(step.name, action, registered)
     for index, check in checks.list {
       start_run(check, CheckId { attempt, index }, origin, signals)
@@ -394,7 +389,8 @@ fn run_if_allowed(check: Check, id: CheckId, origin: MonotonicTime) -> Duration?
   }
 
   claim if Check.run called {
-    result == if Journal.finish_try returned true { some(check.policy.pause) } else { none }
+    result
+      == if Journal.finish_try returned true { some(check.registered.policy.pause) } else { none }
   }
 
   outcome = match Journal.start_try(id, since(origin)) {
@@ -410,7 +406,7 @@ fn run_if_allowed(check: Check, id: CheckId, origin: MonotonicTime) -> Duration?
     return none
   }
 
-  if Journal.finish_try(id, outcome, since(origin)) { check.policy.pause } else { none }
+  if Journal.finish_try(id, outcome, since(origin)) { check.registered.policy.pause } else { none }
 }
 
 // A claim can name this, and can't name `tasks.is_canceled`.

@@ -260,7 +260,7 @@ The proofs stop short in these ways:
 
 - They don't say that anything ever happens: that a check is tried, that its result gets recorded if
   memory runs out, or that an operator's wait ends.
-- The last two rules leave out two small functions, which are only tested. `Check.run` calls your
+- The last two rules leave out two small functions, which are only tested. `Check.call_probe` calls your
   function under its time limit and passes on its answer, and `was_stopped` asks the runtime whether
   the try was stopped. Those rules also don't cover a check that runs a runbook of its own.
 - They assume that only one task uses the ledger at a time.

@@ -38,21 +38,21 @@ pub data Step { name: Text, action: later fn(edit Checks) -> Outcome }
 // The checks that an action has registered. It's unique, since a check that was added to a copy
 // would never run.
 //
-// `enroll` tells the Roster of a check. An action's code can't reach that port itself.
-pub unique type Checks { list: List<Check>, enroll: later nonblocking fn(Registered) }
+// `remember` adds a check to the Registrations. An action's code can't reach that port itself.
+pub unique type Checks { list: List<Check>, remember: later nonblocking fn(Registered) }
 
 type Check { registered: Registered, probe: later fn() -> Outcome }
 
 // The ledger judges whether a try was in time, since one that never waits isn't cut short.
-fn Check.run(self) -> Outcome {
+fn Check.call_probe(self) -> Outcome {
   limit = @registered.policy.time_limit else return @probe()
   tasks.limit_waits(limit, () => @probe())
 }
 
 // No other code asks to start a try, runs it, or says what its result was.
-claim never uses Journal.start_try except [run_if_allowed]
-claim never uses Check.run except [run_if_allowed]
-claim never uses Journal.finish_try except [run_if_allowed]
+claim never uses Journal.start_try except [try_if_allowed]
+claim never uses Check.call_probe except [try_if_allowed]
+claim never uses Journal.finish_try except [try_if_allowed]
 
 // Registers a check. It's first tried, in a task of its own, `after` this long from the action's
 // end, and passes once `passes` tries in a row have. Its tries are `pause` apart. A failed try is
@@ -85,7 +85,7 @@ pub fn Checks.add(
     policy: Policy { window, pause, passes, time_limit },
   }
 
-  @enroll(registered)
+  @remember(registered)
   @list.push(Check { registered, probe })
 }
 
@@ -108,34 +108,37 @@ shared port Journal = Ledger {
 
 // The checks that the latest action has registered so far. A panic destroys its `Checks`, and
 // leaves this.
-shared port Roster = Enrolled { add, clear, checks }
+shared port Registrations = RegisteredChecks { add, clear, checks }
 
-type Enrolled { list: List<Registered> = [] }
+type RegisteredChecks { list: List<Registered> = [] }
 
-fn Enrolled.add(edit self, take check: Registered) { @list.push(check) }
+fn RegisteredChecks.add(edit self, take check: Registered) { @list.push(check) }
 
-fn Enrolled.clear(edit self) { @list.clear() }
+fn RegisteredChecks.clear(edit self) { @list.clear() }
 
-fn Enrolled.checks(self) -> List<Registered> { @list }
+fn RegisteredChecks.checks(self) -> List<Registered> { @list }
 
-// The runs that are trying checks. Once memory is full, a run can be ended at any point, and so can
+// The tasks that are trying checks. Once memory is full, one can be ended at any point, and so can
 // any task that would record that for it. Only the operator's task is sure to go on, so it looks
-// here for checks that have lost their runs.
-shared port Crew = Shifts { enlist, is_at_work, has_news }
+// here for checks that have lost their tasks.
+shared port CheckTasks = TaskTable { add, has_live_task, may_have_lost_one }
 
-// A check's latest run replaces the one before it, so this doesn't grow with attempts or rounds.
-type Shifts { by_index: Map<Size, Shift> = Map(), end_wakes_seen: Int = 0 }
+// A check's latest task replaces the one before it, so this doesn't grow with attempts or rounds.
+type TaskTable { by_index: Map<Size, CheckTask> = Map(), end_wakes_seen: Int = 0 }
 
-data Shift { id: CheckId, unit: tasks.UnitId }
+data CheckTask { id: CheckId, unit: tasks.UnitId }
 
-fn Shifts.enlist(edit self, shift: Shift) { @by_index[shift.id.index] = shift }
+fn TaskTable.add(edit self, task: CheckTask) { @by_index[task.id.index] = task }
 
-fn Shifts.is_at_work(self, id: CheckId) -> Bool {
-  @by_index.get(id.index) is some(shift) and shift.id == id and not shift.unit.has_ended()
+fn TaskTable.has_live_task(self, id: CheckId) -> Bool {
+  @by_index.get(id.index) is some(task) and task.id == id and not task.unit.has_ended()
 }
 
-// Whether a run may have been lost since this was last called.
-fn Shifts.has_news(edit self) -> Bool {
+// Whether a task may have been lost since this was last called, so that the operator needn't go
+// through every check at each wake. A check's task asks the runtime for a wake at its end, and
+// takes that back if it ends normally. The runtime counts the wakes that it does make, for the
+// whole program, so the count may also move when no task of ours was lost.
+fn TaskTable.may_have_lost_one(edit self) -> Bool {
   end_wakes = tasks.end_wake_count()
   replace(edit @end_wakes_seen, end_wakes) != end_wakes
 }
@@ -160,7 +163,7 @@ pub fn run(steps: scope fn() -> List<Step>, operate: scope fn(take Attempt)) -> 
     uses Clock, tasks {
   started_at = Clock.now()
   origin = Clock.monotonic()
-  with Journal = Ledger.new(), Roster = Enrolled {}, Crew = Shifts {} {
+  with Journal = Ledger.new(), Registrations = RegisteredChecks {}, CheckTasks = TaskTable {} {
     names = runs.scope(() => {
       runbook = steps()
       while Journal.next_position() is some(next) and runbook.get(next.step_index) is some(step) {
@@ -190,21 +193,21 @@ fn begin_attempt(step: Step, origin: MonotonicTime) -> Attempt {
   claim never uses Journal.take_report
 
   signals = Signals.new()
-  Roster.clear()
+  Registrations.clear()
   started_at = since(origin)
 
-  // A check's function can't leave an isolated call, so its run is started from inside.
+  // A check's function can't leave an isolated call, so its task is started from inside.
   tasks.isolated(() => {
-    var checks = Checks { list: [], enroll: check => Roster.add(check) }
+    var checks = Checks { list: [], remember: check => Registrations.add(check) }
     outcome = perform(step, edit checks)
     action = ActionRecord { started_at, ended_at: since(origin), outcome }
     registered = checks.list.map(check => check.registered)
     attempt = Journal.open_attempt(step.name, action, registered)
     for index, check in checks.list {
-      start_run(check, CheckId { attempt, index }, origin, signals)
+      start_check_task(check, CheckId { attempt, index }, origin, signals)
     }
 
-    if not checks.list.is_empty() { start_keeper(checks.list, attempt, origin, signals) }
+    if not checks.list.is_empty() { start_restarter(checks.list, attempt, origin, signals) }
   }) catch tasks.StopReport(_) {
     record_panic(step.name, started_at, origin)
   }
@@ -221,19 +224,19 @@ fn begin_attempt(step: Step, origin: MonotonicTime) -> Attempt {
 
 // Fails each check that nothing is left to try or finish.
 fn fail_lost_checks(origin: MonotonicTime, signals: Signals) {
-  // A check that has a run is left alone.
+  // A check that has a task is left alone.
   claim before Journal.fail_unfinished_check(failed, _, _) {
-    last Crew.is_at_work(asked) returned false and asked == failed
+    last CheckTasks.has_live_task(asked) returned false and asked == failed
   }
 
-  if not Crew.has_news() { return }
+  if not CheckTasks.may_have_lost_one() { return }
   for id in Journal.unfinished_checks() {
-    if not Crew.is_at_work(id) {
+    if not CheckTasks.has_live_task(id) {
       Journal.fail_unfinished_check(id, "it panicked", since(origin))
     }
   }
 
-  // A run that's lost only wakes one of the tasks that are waiting.
+  // A task that's lost only wakes one of the tasks that are waiting.
   signals.check_finished.wake_all()
 }
 
@@ -255,20 +258,20 @@ fn record_panic(step: Str, started_at: Elapsed, origin: MonotonicTime) {
   now = since(origin)
   if Journal.open_id() is some(attempt) {
     // The action had returned, and its checks were being started, as when memory runs out. Some
-    // have no run, so nothing else would end them.
+    // have no task, so nothing else would end them.
     for index in 0..Journal.open_record().checks.size {
       Journal.fail_unfinished_check(CheckId { attempt, index }, "it panicked", now)
     }
   } else {
     action = ActionRecord { started_at, ended_at: now, outcome: :failed("it panicked") }
-    _ = Journal.open_attempt(step, action, Roster.checks())
+    _ = Journal.open_attempt(step, action, Registrations.checks())
   }
 }
 
-// Only a run can keep a check's function, so each attempt has one that keeps them all, in case the
-// operator asks them to look again.
+// Starts the task that restarts failed checks when the operator asks them to look again. Only a
+// task can keep a check's function, so this one keeps them all until the attempt ends.
 // allow(may-not-terminate): it only starts itself again once for each `runs.stop_all`.
-fn start_keeper(checks: List<Check>, attempt: Size, origin: MonotonicTime, signals: Signals) {
+fn start_restarter(checks: List<Check>, attempt: Size, origin: MonotonicTime, signals: Signals) {
   // Asking never repeats an action, or starts or ends an attempt.
   claim never uses perform
   claim never uses Journal.open_attempt
@@ -276,7 +279,7 @@ fn start_keeper(checks: List<Check>, attempt: Size, origin: MonotonicTime, signa
 
   _ = runs.start(
     () => tasks.cancel_on_wake(signals.attempt_ended, () => {
-      // It may be lost after a check's round has begun, and before that round has a run.
+      // It may be lost after a check's round has begun, and before that round has a task.
       _ = signals.check_finished.wake_one_at_end()
       loop {
         signals.asked.wait()
@@ -284,10 +287,11 @@ fn start_keeper(checks: List<Check>, attempt: Size, origin: MonotonicTime, signa
       }
     }),
     ending => {
-      // A stop of every run reaches this one too, and the operator may still ask after that. But
-      // once the runbook's cancel has reached the runs, each new one would end as soon as it began.
+      // `runs.stop_all` reaches this task too, and the operator may still ask after that. But
+      // once the runbook's cancel has reached the tasks, each new one would end as soon as it
+      // began.
       if ending is not :panicked and not tasks.is_canceled() and Journal.open_id() == attempt {
-        _ = try_to(() => start_keeper(checks, attempt, origin, signals))
+        _ = contain_panic(() => start_restarter(checks, attempt, origin, signals))
       }
     },
   )
@@ -296,17 +300,19 @@ fn start_keeper(checks: List<Check>, attempt: Size, origin: MonotonicTime, signa
 fn restart_failed(checks: [Check], attempt: Size, origin: MonotonicTime, signals: Signals) {
   for index, check in checks {
     id = Journal.begin_round(attempt, index) else continue
-    if not try_to(() => start_run(check, id, origin, signals)) {
+    if not contain_panic(() => start_check_task(check, id, origin, signals)) {
       Journal.fail_unfinished_check(id, "it panicked", since(origin))
     }
   }
 }
 
-// Starts or wakes a run, or returns false if that panics, as when memory runs out. The panic would
+// Starts or wakes a task, or returns false if that panics, as when memory runs out. The panic would
 // otherwise reach the operator that had asked or stopped the checks, and lose the report.
-// allow(may-not-terminate): starting a run returns at that run's first wait.
-fn try_to(start: concurrent nonblocking fn()) -> Bool {
+// allow(may-not-terminate): starting a task returns at that task's first wait.
+fn contain_panic(start: concurrent nonblocking fn()) -> Bool {
   runs.call(start, () => {}) catch runs.Panicked(_) {
+    // Unless it's told that the panic has been dealt with, the runtime repeats it in the code that
+    // led here, such as the operator's `runs.stop_all()`.
     _ = runs.after_undo()
     return false
   }
@@ -314,14 +320,17 @@ fn try_to(start: concurrent nonblocking fn()) -> Bool {
   true
 }
 
-// Starts the run for one round of a check.
-fn start_run(check: Check, id: CheckId, origin: MonotonicTime, signals: Signals) {
+// Starts the task for one round of a check.
+fn start_check_task(check: Check, id: CheckId, origin: MonotonicTime, signals: Signals) {
   _ = runs.start(() => {
-    // The runtime makes this wake, so it comes however the run ends.
+    // The runtime makes this wake, so it comes however the task ends.
     wake_if_lost = signals.check_finished.wake_one_at_end()
-    Crew.enlist(Shift { id, unit: tasks.current_unit() })
+    CheckTasks.add(CheckTask { id, unit: tasks.current_unit() })
 
-    tasks.cancel_on_wake(signals.attempt_ended, () => verify(check, id, origin))
+    tasks.cancel_on_wake(signals.attempt_ended, () => try_until_over(check, id, origin))
+
+    // This changes nothing if the check has passed or failed, or its attempt has ended. Otherwise
+    // only a stop can have ended its tries.
     Journal.fail_unfinished_check(id, "it was stopped", since(origin))
     signals.check_finished.wake_all()
     wake_if_lost.cancel()
@@ -329,12 +338,12 @@ fn start_run(check: Check, id: CheckId, origin: MonotonicTime, signals: Signals)
 }
 
 // Tries a check each time that the ledger allows, until it has no more tries to come.
-fn verify(check: Check, id: CheckId, origin: MonotonicTime) {
+fn try_until_over(check: Check, id: CheckId, origin: MonotonicTime) {
   var pause = 0s
   while tasks.sleep(pause) is :woke {
-    // A run that panics as it's stopped passes the panic to whoever stopped it, which may be the
-    // operator. So a check's panic must not reach its run.
-    next = tasks.isolated(() => run_if_allowed(check, id, origin)) catch tasks.StopReport(_) {
+    // A task that panics as it's stopped passes the panic to whoever stopped it, which may be the
+    // operator. So a check's panic must not reach its task.
+    next = tasks.isolated(() => try_if_allowed(check, id, origin)) catch tasks.StopReport(_) {
       Journal.fail_unfinished_check(id, "it panicked", since(origin))
       return
     }
@@ -345,15 +354,15 @@ fn verify(check: Check, id: CheckId, origin: MonotonicTime) {
 
 // Makes one try at most. Returns how long to wait before asking again, or none if the check is
 // over.
-fn run_if_allowed(check: Check, id: CheckId, origin: MonotonicTime) -> Duration? {
-  claim before Check.run(_) {
+fn try_if_allowed(check: Check, id: CheckId, origin: MonotonicTime) -> Duration? {
+  claim before Check.call_probe(_) {
     last Journal.start_try(asked, _) returned :granted and asked == id
   }
 
   // The ledger records a try as under way when it allows it, so no such answer may be passed over.
   claim Journal.start_try.calls.size <= 1
   claim last Journal.start_try(_, _) returned answer and match answer {
-    :granted => Check.run called
+    :granted => Check.call_probe called
     :too_early(left) => result == left
     :refused => result is none
   }
@@ -361,47 +370,47 @@ fn run_if_allowed(check: Check, id: CheckId, origin: MonotonicTime) -> Duration?
   // Nothing waits between the ledger's answer and the try's start, so the attempt can't end in
   // between.
   claim never uses tasks except [check, tasks.is_canceled, tasks.limit_waits]
-  claim Check.run.calls.size <= 1
+  claim Check.call_probe.calls.size <= 1
   claim before Journal.start_try(_, now) { last since(origin) returned time and time == now }
 
   // The ledger hears the check's own answer.
   claim before Journal.finish_try(finished, outcome, _) {
-    finished == id and last Check.run(_) returned answer and answer == outcome
+    finished == id and last Check.call_probe(_) returned answer and answer == outcome
   }
 
   claim before Journal.fail_unfinished_check(failed, why, _) {
-    failed == id and last Check.run(_) returned answer and answer == :failed(why)
+    failed == id and last Check.call_probe(_) returned answer and answer == :failed(why)
   }
 
   // A try is timed to a reading of the clock that was taken after it had returned.
   claim before Journal.finish_try(_, _, now) {
     last since(origin) returned time
       and time == now
-      and after Check.run(_) returned _ { since called }
+      and after Check.call_probe(_) returned _ { since called }
   }
 
   // It hears every failure, and hears a pass exactly when the check hadn't been stopped by its end.
   // A stopped try's failure is its check's too, and no try follows it.
-  claim after Check.run(_) returned outcome {
+  claim after Check.call_probe(_) returned outcome {
     last was_stopped() returned is_stopped
       and (Journal.finish_try called) != is_stopped
       and (Journal.fail_unfinished_check called) == (is_stopped and outcome is :failed(_))
   }
 
-  claim if Check.run called {
+  claim if Check.call_probe called {
     result
       == if Journal.finish_try returned true { some(check.registered.policy.pause) } else { none }
   }
 
   outcome = match Journal.start_try(id, since(origin)) {
-    :granted => check.run()
+    :granted => check.call_probe()
     :too_early(left) => return left
     :refused => return none
   }
 
   if was_stopped() {
     // A try that was stopped may say `:ok` with its work half done. It then gives no result, and so
-    // its check fails when its run ends.
+    // its check fails when its task ends.
     if outcome is :failed(why) { Journal.fail_unfinished_check(id, why, since(origin)) }
     return none
   }
@@ -476,7 +485,7 @@ fn Attempt.wait_until(self, timeout: Duration, is_over: nonblocking fn() -> Bool
 // go on as they were. From 5 s after the runbook is canceled, this does nothing.
 pub fn Attempt.look_again(self) uses tasks {
   @fail_lost_checks()
-  _ = try_to(() => @signals.asked.open())
+  _ = contain_panic(() => @signals.asked.open())
 }
 
 // Completes the step, if its action succeeded and every check has passed. It doesn't wait.

@@ -410,7 +410,7 @@ test "an operator's panic is still its caller's when a check has failed" {
   expect Calls.now() == 2s
 }
 
-// Runs 1 and 2 are the checks', and run 3 keeps their functions.
+// `Runs.offer` starts a task. The first two are the checks', and the third is the restarter.
 test "if memory runs out as a check is restarted, it fails, and can be asked again" {
   simulate(replay: "task_panic(Runs.offer, 4)", () => {
     report = run_timed(disk_and_port, attempt => {

@@ -574,7 +574,7 @@ test "no check passes after a stop that comes just as checks are due to start an
   simulate(except: [:task_panic], () => stop_and_judge(checks, :short))
 }
 
-// The places are named, so that just one check panics. lost_runs.tests searches for the others.
+// The places are named, so that just one check panics. lost_tasks.tests searches for the others.
 test "wherever a check's task panics, that check fails and its step isn't completed" {
   plan = CheckPlan { delay: :short, tries: [TryPlan { takes: :short, passes: true }] }
   place = each("Journal.start_try", "Witness.see", "Journal.finish_try")

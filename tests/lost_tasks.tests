@@ -57,7 +57,7 @@ fn is_finished(check: CheckRecord) -> Bool {
     and check.tries.all(each => each.outcome is not none)
 }
 
-// The first try of "disk is mounted" panics at 1 s, and so does its run as it records that.
+// The first try of "disk is mounted" panics at 1 s, and so does its task as it records that.
 fn with_the_disk_check_lost(operate: scope fn(take Attempt)) -> List<CheckRecord> {
   sim.set_max_delay(0ms)
   faults = "task_panic(Journal.finish_try, 1), task_panic(Journal.fail_unfinished_check, 1)"
@@ -98,9 +98,9 @@ test "an operator that never waits sees that a lost check failed, and can ask it
   expect checks[1].tries[0].finished_at == 1m
 }
 
-// Runs 1 and 2 are the checks', and run 3 keeps their functions. Each check's run has made one call
-// of `fail_unfinished_check` by the time of asking.
-test "a check fails if its new round gets no run, and the task that would record that is lost" {
+// `Runs.offer` starts a task. The first two are the checks', and the third is the restarter. Each
+// check's task has made one call of `fail_unfinished_check` by the time of asking.
+test "a check fails if its new round gets no task, and the one that would record that is lost" {
   faults = "task_panic(Runs.offer, 4), task_panic(Journal.fail_unfinished_check, 3)"
   simulate(replay: faults, () => {
     report = run_step(restart, attempt => {

@@ -7,8 +7,10 @@ pub module
 
 import runs
 import tasks
+import ./journal { Journal, Stopwatch }
 import ./ledger { CheckId, Ledger, Registered }
 import ./records
+import ./trying { Check }
 
 pub type ActionRecord = records.ActionRecord
 pub type AttemptRecord = records.AttemptRecord
@@ -41,18 +43,10 @@ pub data Step { name: Text, action: later fn(edit Checks) -> Outcome }
 // `remember` adds a check to the Registrations. An action's code can't reach that port itself.
 pub unique type Checks { list: List<Check>, remember: later nonblocking fn(Registered) }
 
-type Check { registered: Registered, probe: later fn() -> Outcome }
-
-// The ledger judges whether a try was in time, since one that never waits isn't cut short.
-fn Check.call_probe(self) -> Outcome {
-  limit = @registered.policy.time_limit else return @probe()
-  tasks.limit_waits(limit, () => @probe())
-}
-
 // No other code asks to start a try, runs it, or says what its result was.
-claim never uses Journal.start_try except [try_if_allowed]
-claim never uses Check.call_probe except [try_if_allowed]
-claim never uses Journal.finish_try except [try_if_allowed]
+claim never uses Journal.start_try except [Check.try_if_allowed]
+claim never uses Check.call_probe except [Check.try_if_allowed]
+claim never uses Journal.finish_try except [Check.try_if_allowed]
 
 // Registers a check. It's first tried, in a task of its own, `after` this long from the action's
 // end, and passes once `passes` tries in a row have. Its tries are `pause` apart. A failed try is
@@ -87,23 +81,6 @@ pub fn Checks.add(
 
   @remember(registered)
   @list.push(Check { registered, probe })
-}
-
-// Each call of `run` has a ledger of its own.
-shared port Journal = Ledger {
-  next_position,
-  open_attempt,
-  open_id,
-  open_record,
-  open_status,
-  has_unfinished_checks,
-  unfinished_checks,
-  start_try,
-  finish_try,
-  fail_unfinished_check,
-  begin_round,
-  end_attempt,
-  take_report,
 }
 
 // The checks that the latest action has registered so far. A panic destroys its `Checks`, and
@@ -162,14 +139,14 @@ fn Signals.new() -> Signals {
 pub fn run(steps: scope fn() -> List<Step>, operate: scope fn(take Attempt)) -> Report
     uses Clock, tasks {
   started_at = Clock.now()
-  origin = Clock.monotonic()
+  stopwatch = Stopwatch.start()
   with Journal = Ledger.new(), Registrations = RegisteredChecks {}, CheckTasks = TaskTable {} {
     names = runs.scope(() => {
       runbook = steps()
       while Journal.next_position() is some(next) and runbook.get(next.step_index) is some(step) {
         give_way()
         if tasks.is_canceled() { break }
-        operate(begin_attempt(step, origin))
+        operate(begin_attempt(step, stopwatch))
       }
 
       runbook.map(step => step.name)
@@ -185,7 +162,7 @@ fn give_way() {
   for _ in 0..2 { _ = tasks.sleep(0s) }
 }
 
-fn begin_attempt(step: Step, origin: MonotonicTime) -> Attempt {
+fn begin_attempt(step: Step, stopwatch: Stopwatch) -> Attempt {
   // However the action ends, the ledger hears of its attempt.
   claim Journal.open_attempt returned _ or record_panic returned _
 
@@ -194,36 +171,36 @@ fn begin_attempt(step: Step, origin: MonotonicTime) -> Attempt {
 
   signals = Signals.new()
   Registrations.clear()
-  started_at = since(origin)
+  started_at = stopwatch.elapsed()
 
   // A check's function can't leave an isolated call, so its task is started from inside.
   tasks.isolated(() => {
     var checks = Checks { list: [], remember: check => Registrations.add(check) }
     outcome = perform(step, edit checks)
-    action = ActionRecord { started_at, ended_at: since(origin), outcome }
+    action = ActionRecord { started_at, ended_at: stopwatch.elapsed(), outcome }
     registered = checks.list.map(check => check.registered)
     attempt = Journal.open_attempt(step.name, action, registered)
     for index, check in checks.list {
-      start_check_task(check, CheckId { attempt, index }, origin, signals)
+      start_check_task(check, CheckId { attempt, index }, stopwatch, signals)
     }
 
-    if not checks.list.is_empty() { start_restarter(checks.list, attempt, origin, signals) }
+    if not checks.list.is_empty() { start_restarter(checks.list, attempt, stopwatch, signals) }
   }) catch tasks.StopReport(_) {
-    record_panic(step.name, started_at, origin)
+    record_panic(step.name, started_at, stopwatch)
   }
 
   Attempt {
     read_record: () => Journal.open_record(),
     read_status: () => Journal.open_status(),
     has_unfinished_checks: () => Journal.has_unfinished_checks(),
-    end: ending => Journal.end_attempt(ending, since(origin)),
-    fail_lost_checks: () => fail_lost_checks(origin, signals),
+    end: ending => Journal.end_attempt(ending, stopwatch.elapsed()),
+    fail_lost_checks: () => fail_lost_checks(stopwatch, signals),
     signals,
   }
 }
 
 // Fails each check that nothing is left to try or finish.
-fn fail_lost_checks(origin: MonotonicTime, signals: Signals) {
+fn fail_lost_checks(stopwatch: Stopwatch, signals: Signals) {
   // A check that has a task is left alone.
   claim before Journal.fail_unfinished_check(failed, _, _) {
     last CheckTasks.has_live_task(asked) returned false and asked == failed
@@ -232,7 +209,7 @@ fn fail_lost_checks(origin: MonotonicTime, signals: Signals) {
   if not CheckTasks.may_have_lost_one() { return }
   for id in Journal.unfinished_checks() {
     if not CheckTasks.has_live_task(id) {
-      Journal.fail_unfinished_check(id, "it panicked", since(origin))
+      Journal.fail_unfinished_check(id, "it panicked", stopwatch.elapsed())
     }
   }
 
@@ -249,13 +226,13 @@ fn perform(step: Step, edit checks: Checks) -> Outcome {
   }
 }
 
-fn record_panic(step: Str, started_at: Elapsed, origin: MonotonicTime) {
+fn record_panic(step: Str, started_at: Elapsed, stopwatch: Stopwatch) {
   // The operator always has an attempt to end. One that's opened here has a failed action, so the
   // ledger never lets it be completed, or lets a check of it run.
   claim last Journal.open_id() returned open and (Journal.open_attempt called) == (open is none)
   claim before Journal.open_attempt(_, action, _) { action.outcome == :failed("it panicked") }
 
-  now = since(origin)
+  now = stopwatch.elapsed()
   if Journal.open_id() is some(attempt) {
     // The action had returned, and its checks were being started, as when memory runs out. Some
     // have no task, so nothing else would end them.
@@ -271,7 +248,7 @@ fn record_panic(step: Str, started_at: Elapsed, origin: MonotonicTime) {
 // Starts the task that restarts failed checks when the operator asks them to look again. Only a
 // task can keep a check's function, so this one keeps them all until the attempt ends.
 // allow(may-not-terminate): it only starts itself again once for each `runs.stop_all`.
-fn start_restarter(checks: List<Check>, attempt: Size, origin: MonotonicTime, signals: Signals) {
+fn start_restarter(checks: List<Check>, attempt: Size, stopwatch: Stopwatch, signals: Signals) {
   // Asking never repeats an action, or starts or ends an attempt.
   claim never uses perform
   claim never uses Journal.open_attempt
@@ -283,7 +260,7 @@ fn start_restarter(checks: List<Check>, attempt: Size, origin: MonotonicTime, si
       _ = signals.check_finished.wake_one_at_end()
       loop {
         signals.asked.wait()
-        restart_failed(checks, attempt, origin, signals)
+        restart_failed(checks, attempt, stopwatch, signals)
       }
     }),
     ending => {
@@ -291,17 +268,18 @@ fn start_restarter(checks: List<Check>, attempt: Size, origin: MonotonicTime, si
       // once the runbook's cancel has reached the tasks, each new one would end as soon as it
       // began.
       if ending is not :panicked and not tasks.is_canceled() and Journal.open_id() == attempt {
-        _ = contain_panic(() => start_restarter(checks, attempt, origin, signals))
+        _ = contain_panic(() => start_restarter(checks, attempt, stopwatch, signals))
       }
     },
   )
 }
 
-fn restart_failed(checks: [Check], attempt: Size, origin: MonotonicTime, signals: Signals) {
+// allow(may-not-terminate): starting a task returns at that task's first wait.
+fn restart_failed(checks: [Check], attempt: Size, stopwatch: Stopwatch, signals: Signals) {
   for index, check in checks {
     id = Journal.begin_round(attempt, index) else continue
-    if not contain_panic(() => start_check_task(check, id, origin, signals)) {
-      Journal.fail_unfinished_check(id, "it panicked", since(origin))
+    if not contain_panic(() => start_check_task(check, id, stopwatch, signals)) {
+      Journal.fail_unfinished_check(id, "it panicked", stopwatch.elapsed())
     }
   }
 }
@@ -321,110 +299,35 @@ fn contain_panic(start: concurrent nonblocking fn()) -> Bool {
 }
 
 // Starts the task for one round of a check.
-fn start_check_task(check: Check, id: CheckId, origin: MonotonicTime, signals: Signals) {
+fn start_check_task(check: Check, id: CheckId, stopwatch: Stopwatch, signals: Signals) {
   _ = runs.start(() => {
     // The runtime makes this wake, so it comes however the task ends.
     wake_if_lost = signals.check_finished.wake_one_at_end()
     CheckTasks.add(CheckTask { id, unit: tasks.current_unit() })
 
-    tasks.cancel_on_wake(signals.attempt_ended, () => try_until_over(check, id, origin))
+    tasks.cancel_on_wake(signals.attempt_ended, () => try_until_over(check, id, stopwatch))
 
     // This changes nothing if the check has passed or failed, or its attempt has ended. Otherwise
     // only a stop can have ended its tries.
-    Journal.fail_unfinished_check(id, "it was stopped", since(origin))
+    Journal.fail_unfinished_check(id, "it was stopped", stopwatch.elapsed())
     signals.check_finished.wake_all()
     wake_if_lost.cancel()
   })
 }
 
 // Tries a check each time that the ledger allows, until it has no more tries to come.
-fn try_until_over(check: Check, id: CheckId, origin: MonotonicTime) {
+fn try_until_over(check: Check, id: CheckId, stopwatch: Stopwatch) {
   var pause = 0s
   while tasks.sleep(pause) is :woke {
     // A task that panics as it's stopped passes the panic to whoever stopped it, which may be the
     // operator. So a check's panic must not reach its task.
-    next = tasks.isolated(() => try_if_allowed(check, id, origin)) catch tasks.StopReport(_) {
-      Journal.fail_unfinished_check(id, "it panicked", since(origin))
+    next = tasks.isolated(() => check.try_if_allowed(id, stopwatch)) catch tasks.StopReport(_) {
+      Journal.fail_unfinished_check(id, "it panicked", stopwatch.elapsed())
       return
     }
 
     pause = next else return
   }
-}
-
-// Makes one try at most. Returns how long to wait before asking again, or none if the check is
-// over.
-fn try_if_allowed(check: Check, id: CheckId, origin: MonotonicTime) -> Duration? {
-  claim before Check.call_probe(_) {
-    last Journal.start_try(asked, _) returned :granted and asked == id
-  }
-
-  // The ledger records a try as under way when it allows it, so no such answer may be passed over.
-  claim Journal.start_try.calls.size <= 1
-  claim last Journal.start_try(_, _) returned answer and match answer {
-    :granted => Check.call_probe called
-    :too_early(left) => result == left
-    :refused => result is none
-  }
-
-  // Nothing waits between the ledger's answer and the try's start, so the attempt can't end in
-  // between.
-  claim never uses tasks except [check, tasks.is_canceled, tasks.limit_waits]
-  claim Check.call_probe.calls.size <= 1
-  claim before Journal.start_try(_, now) { last since(origin) returned time and time == now }
-
-  // The ledger hears the check's own answer.
-  claim before Journal.finish_try(finished, outcome, _) {
-    finished == id and last Check.call_probe(_) returned answer and answer == outcome
-  }
-
-  claim before Journal.fail_unfinished_check(failed, why, _) {
-    failed == id and last Check.call_probe(_) returned answer and answer == :failed(why)
-  }
-
-  // A try is timed to a reading of the clock that was taken after it had returned.
-  claim before Journal.finish_try(_, _, now) {
-    last since(origin) returned time
-      and time == now
-      and after Check.call_probe(_) returned _ { since called }
-  }
-
-  // It hears every failure, and hears a pass exactly when the check hadn't been stopped by its end.
-  // A stopped try's failure is its check's too, and no try follows it.
-  claim after Check.call_probe(_) returned outcome {
-    last was_stopped() returned is_stopped
-      and (Journal.finish_try called) != is_stopped
-      and (Journal.fail_unfinished_check called) == (is_stopped and outcome is :failed(_))
-  }
-
-  claim if Check.call_probe called {
-    result
-      == if Journal.finish_try returned true { some(check.registered.policy.pause) } else { none }
-  }
-
-  outcome = match Journal.start_try(id, since(origin)) {
-    :granted => check.call_probe()
-    :too_early(left) => return left
-    :refused => return none
-  }
-
-  if was_stopped() {
-    // A try that was stopped may say `:ok` with its work half done. It then gives no result, and so
-    // its check fails when its task ends.
-    if outcome is :failed(why) { Journal.fail_unfinished_check(id, why, since(origin)) }
-    return none
-  }
-
-  if Journal.finish_try(id, outcome, since(origin)) { check.registered.policy.pause } else { none }
-}
-
-// A claim can name this, and can't name `tasks.is_canceled`.
-fn was_stopped() -> Bool { tasks.is_canceled() }
-
-fn since(origin: MonotonicTime) -> Elapsed {
-  claim last Clock.monotonic() returned now and result == now - origin
-
-  Clock.monotonic() - origin
 }
 
 // One attempt at a step. A program doesn't compile if it could drop one, or end one twice.

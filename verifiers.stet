@@ -10,6 +10,7 @@ import tasks
 import ./journal { Journal, Stopwatch }
 import ./ledger { CheckId, Ledger, Registered }
 import ./records
+import ./supervisor { CheckTasks, Supervisor, TaskTable }
 import ./trying { Check }
 
 pub type ActionRecord = records.ActionRecord
@@ -95,43 +96,6 @@ fn RegisteredChecks.clear(edit self) { @list.clear() }
 
 fn RegisteredChecks.checks(self) -> List<Registered> { @list }
 
-// The tasks that are trying checks. Once memory is full, one can be ended at any point, and so can
-// any task that would record that for it. Only the operator's task is sure to go on, so it looks
-// here for checks that have lost their tasks.
-shared port CheckTasks = TaskTable { add, has_live_task, may_have_lost_one }
-
-// A check's latest task replaces the one before it, so this doesn't grow with attempts or rounds.
-type TaskTable { by_index: Map<Size, CheckTask> = Map(), end_wakes_seen: Int = 0 }
-
-data CheckTask { id: CheckId, unit: tasks.UnitId }
-
-fn TaskTable.add(edit self, task: CheckTask) { @by_index[task.id.index] = task }
-
-fn TaskTable.has_live_task(self, id: CheckId) -> Bool {
-  @by_index.get(id.index) is some(task) and task.id == id and not task.unit.has_ended()
-}
-
-// Whether a task may have been lost since this was last called, so that the operator needn't go
-// through every check at each wake. A check's task asks the runtime for a wake at its end, and
-// takes that back if it ends normally. The runtime counts the wakes that it does make, for the
-// whole program, so the count may also move when no task of ours was lost.
-fn TaskTable.may_have_lost_one(edit self) -> Bool {
-  end_wakes = tasks.end_wake_count()
-  replace(edit @end_wakes_seen, end_wakes) != end_wakes
-}
-
-// What an attempt's operator and its checks wake each other with. One wake of `attempt_ended`
-// cancels all of the checks.
-type Signals { asked: runs.Gate, check_finished: tasks.Notify, attempt_ended: tasks.Notify }
-
-fn Signals.new() -> Signals {
-  Signals {
-    asked: runs.Gate.new(),
-    check_finished: tasks.Notify.new(),
-    attempt_ended: tasks.Notify.new(),
-  }
-}
-
 // Runs the steps in order, and calls `operate` with each attempt once its action has ended. If
 // the task is canceled, the operator still ends the open attempt, and no other one starts.
 //
@@ -140,7 +104,7 @@ pub fn run(steps: scope fn() -> List<Step>, operate: scope fn(take Attempt)) -> 
     uses Clock, tasks {
   started_at = Clock.now()
   stopwatch = Stopwatch.start()
-  with Journal = Ledger.new(), Registrations = RegisteredChecks {}, CheckTasks = TaskTable {} {
+  with Journal = Ledger.new(), Registrations = RegisteredChecks {}, CheckTasks = TaskTable.new() {
     names = runs.scope(() => {
       runbook = steps()
       while Journal.next_position() is some(next) and runbook.get(next.step_index) is some(step) {
@@ -164,12 +128,12 @@ fn give_way() {
 
 fn begin_attempt(step: Step, stopwatch: Stopwatch) -> Attempt {
   // However the action ends, the ledger hears of its attempt.
-  claim Journal.open_attempt returned _ or record_panic returned _
+  claim Journal.open_attempt returned _ or open_if_action_panicked returned _
 
   // No attempt can empty the ledger.
   claim never uses Journal.take_report
 
-  signals = Signals.new()
+  supervisor = Supervisor.new(stopwatch)
   Registrations.clear()
   started_at = stopwatch.elapsed()
 
@@ -179,14 +143,11 @@ fn begin_attempt(step: Step, stopwatch: Stopwatch) -> Attempt {
     outcome = perform(step, edit checks)
     action = ActionRecord { started_at, ended_at: stopwatch.elapsed(), outcome }
     registered = checks.list.map(check => check.registered)
-    attempt = Journal.open_attempt(step.name, action, registered)
-    for index, check in checks.list {
-      start_check_task(check, CheckId { attempt, index }, stopwatch, signals)
-    }
-
-    if not checks.list.is_empty() { start_restarter(checks.list, attempt, stopwatch, signals) }
+    supervisor.start_checks(checks.list, Journal.open_attempt(step.name, action, registered))
   }) catch tasks.StopReport(_) {
-    record_panic(step.name, started_at, stopwatch)
+    // Either the action panicked, or starting its checks did, as when memory runs out.
+    open_if_action_panicked(step.name, started_at, stopwatch)
+    supervisor.fail_unfinished_checks()
   }
 
   Attempt {
@@ -194,27 +155,9 @@ fn begin_attempt(step: Step, stopwatch: Stopwatch) -> Attempt {
     read_status: () => Journal.open_status(),
     has_unfinished_checks: () => Journal.has_unfinished_checks(),
     end: ending => Journal.end_attempt(ending, stopwatch.elapsed()),
-    fail_lost_checks: () => fail_lost_checks(stopwatch, signals),
-    signals,
+    fail_lost_checks: () => supervisor.fail_lost_checks(),
+    supervisor,
   }
-}
-
-// Fails each check that nothing is left to try or finish.
-fn fail_lost_checks(stopwatch: Stopwatch, signals: Signals) {
-  // A check that has a task is left alone.
-  claim before Journal.fail_unfinished_check(failed, _, _) {
-    last CheckTasks.has_live_task(asked) returned false and asked == failed
-  }
-
-  if not CheckTasks.may_have_lost_one() { return }
-  for id in Journal.unfinished_checks() {
-    if not CheckTasks.has_live_task(id) {
-      Journal.fail_unfinished_check(id, "it panicked", stopwatch.elapsed())
-    }
-  }
-
-  // A task that's lost only wakes one of the tasks that are waiting.
-  signals.check_finished.wake_all()
 }
 
 // An action whose waits were canceled may say `:ok` with its work half done.
@@ -226,108 +169,20 @@ fn perform(step: Step, edit checks: Checks) -> Outcome {
   }
 }
 
-fn record_panic(step: Str, started_at: Elapsed, stopwatch: Stopwatch) {
+fn open_if_action_panicked(step: Str, started_at: Elapsed, stopwatch: Stopwatch) {
   // The operator always has an attempt to end. One that's opened here has a failed action, so the
   // ledger never lets it be completed, or lets a check of it run.
   claim last Journal.open_id() returned open and (Journal.open_attempt called) == (open is none)
   claim before Journal.open_attempt(_, action, _) { action.outcome == :failed("it panicked") }
 
-  now = stopwatch.elapsed()
-  if Journal.open_id() is some(attempt) {
-    // The action had returned, and its checks were being started, as when memory runs out. Some
-    // have no task, so nothing else would end them.
-    for index in 0..Journal.open_record().checks.size {
-      Journal.fail_unfinished_check(CheckId { attempt, index }, "it panicked", now)
-    }
-  } else {
-    action = ActionRecord { started_at, ended_at: now, outcome: :failed("it panicked") }
-    _ = Journal.open_attempt(step, action, Registrations.checks())
-  }
-}
-
-// Starts the task that restarts failed checks when the operator asks them to look again. Only a
-// task can keep a check's function, so this one keeps them all until the attempt ends.
-// allow(may-not-terminate): it only starts itself again once for each `runs.stop_all`.
-fn start_restarter(checks: List<Check>, attempt: Size, stopwatch: Stopwatch, signals: Signals) {
-  // Asking never repeats an action, or starts or ends an attempt.
-  claim never uses perform
-  claim never uses Journal.open_attempt
-  claim never uses Journal.end_attempt
-
-  _ = runs.start(
-    () => tasks.cancel_on_wake(signals.attempt_ended, () => {
-      // It may be lost after a check's round has begun, and before that round has a task.
-      _ = signals.check_finished.wake_one_at_end()
-      loop {
-        signals.asked.wait()
-        restart_failed(checks, attempt, stopwatch, signals)
-      }
-    }),
-    ending => {
-      // `runs.stop_all` reaches this task too, and the operator may still ask after that. But
-      // once the runbook's cancel has reached the tasks, each new one would end as soon as it
-      // began.
-      if ending is not :panicked and not tasks.is_canceled() and Journal.open_id() == attempt {
-        _ = contain_panic(() => start_restarter(checks, attempt, stopwatch, signals))
-      }
-    },
-  )
-}
-
-// allow(may-not-terminate): starting a task returns at that task's first wait.
-fn restart_failed(checks: [Check], attempt: Size, stopwatch: Stopwatch, signals: Signals) {
-  for index, check in checks {
-    id = Journal.begin_round(attempt, index) else continue
-    if not contain_panic(() => start_check_task(check, id, stopwatch, signals)) {
-      Journal.fail_unfinished_check(id, "it panicked", stopwatch.elapsed())
-    }
-  }
-}
-
-// Starts or wakes a task, or returns false if that panics, as when memory runs out. The panic would
-// otherwise reach the operator that had asked or stopped the checks, and lose the report.
-// allow(may-not-terminate): starting a task returns at that task's first wait.
-fn contain_panic(start: concurrent nonblocking fn()) -> Bool {
-  runs.call(start, () => {}) catch runs.Panicked(_) {
-    // Unless it's told that the panic has been dealt with, the runtime repeats it in the code that
-    // led here, such as the operator's `runs.stop_all()`.
-    _ = runs.after_undo()
-    return false
+  if Journal.open_id() is not none { return }
+  action = ActionRecord {
+    started_at,
+    ended_at: stopwatch.elapsed(),
+    outcome: :failed("it panicked"),
   }
 
-  true
-}
-
-// Starts the task for one round of a check.
-fn start_check_task(check: Check, id: CheckId, stopwatch: Stopwatch, signals: Signals) {
-  _ = runs.start(() => {
-    // The runtime makes this wake, so it comes however the task ends.
-    wake_if_lost = signals.check_finished.wake_one_at_end()
-    CheckTasks.add(CheckTask { id, unit: tasks.current_unit() })
-
-    tasks.cancel_on_wake(signals.attempt_ended, () => try_until_over(check, id, stopwatch))
-
-    // This changes nothing if the check has passed or failed, or its attempt has ended. Otherwise
-    // only a stop can have ended its tries.
-    Journal.fail_unfinished_check(id, "it was stopped", stopwatch.elapsed())
-    signals.check_finished.wake_all()
-    wake_if_lost.cancel()
-  })
-}
-
-// Tries a check each time that the ledger allows, until it has no more tries to come.
-fn try_until_over(check: Check, id: CheckId, stopwatch: Stopwatch) {
-  var pause = 0s
-  while tasks.sleep(pause) is :woke {
-    // A task that panics as it's stopped passes the panic to whoever stopped it, which may be the
-    // operator. So a check's panic must not reach its task.
-    next = tasks.isolated(() => check.try_if_allowed(id, stopwatch)) catch tasks.StopReport(_) {
-      Journal.fail_unfinished_check(id, "it panicked", stopwatch.elapsed())
-      return
-    }
-
-    pause = next else return
-  }
+  _ = Journal.open_attempt(step, action, Registrations.checks())
 }
 
 // One attempt at a step. A program doesn't compile if it could drop one, or end one twice.
@@ -340,7 +195,7 @@ pub unique type Attempt {
   has_unfinished_checks: later nonblocking fn() -> Bool,
   end: later nonblocking fn(Ending) -> Bool,
   fail_lost_checks: later nonblocking fn(),
-  signals: Signals,
+  supervisor: Supervisor,
 } must finish
 
 // If a step can't be completed, its attempt comes back, and still has to be ended.
@@ -371,7 +226,7 @@ fn Attempt.wait_until(self, timeout: Duration, is_over: nonblocking fn() -> Bool
   // The wait below may end at once, and a loop around this mustn't starve the checks.
   give_way()
 
-  has_ended = @signals.check_finished.wait_until(timeout, () => {
+  has_ended = @supervisor.wait_until(timeout, () => {
     @fail_lost_checks()
     is_over()
   })
@@ -388,7 +243,7 @@ fn Attempt.wait_until(self, timeout: Duration, is_over: nonblocking fn() -> Bool
 // go on as they were. From 5 s after the runbook is canceled, this does nothing.
 pub fn Attempt.look_again(self) uses tasks {
   @fail_lost_checks()
-  _ = contain_panic(() => @signals.asked.open())
+  @supervisor.wake_restarter()
 }
 
 // Completes the step, if its action succeeded and every check has passed. It doesn't wait.
@@ -413,8 +268,7 @@ fn Attempt.give_up(take self, ending: Ending) {
   @release()
 }
 
-// The ledger already refuses an ended attempt's checks. This cancels their waits too.
 fn Attempt.release(take self) {
-  Attempt { signals, .. } = take self
-  signals.attempt_ended.wake_all()
+  Attempt { supervisor, .. } = take self
+  supervisor.cancel_checks()
 }

@@ -12,7 +12,7 @@
 // a check's task, or the restarter    the operator's task   fail_lost_checks
 //
 // The first three fail the check at once. The last is for when they can't, and only happens as the
-// operator looks.
+// operator looks (handle.stet).
 
 import runs
 import tasks

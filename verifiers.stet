@@ -7,6 +7,7 @@ pub module
 
 import runs
 import tasks
+import ./handle { Controls, Handle }
 import ./journal { Journal, Stopwatch }
 import ./ledger { CheckId, Ledger, Registered }
 import ./records
@@ -150,14 +151,7 @@ fn begin_attempt(step: Step, stopwatch: Stopwatch) -> Attempt {
     supervisor.fail_unfinished_checks()
   }
 
-  Attempt {
-    read_record: () => Journal.open_record(),
-    read_status: () => Journal.open_status(),
-    has_unfinished_checks: () => Journal.has_unfinished_checks(),
-    end: ending => Journal.end_attempt(ending, stopwatch.elapsed()),
-    fail_lost_checks: () => supervisor.fail_lost_checks(),
-    supervisor,
-  }
+  Attempt { handle: Handle.new(supervisor, stopwatch) }
 }
 
 // An action whose waits were canceled may say `:ok` with its work half done.
@@ -186,26 +180,13 @@ fn open_if_action_panicked(step: Str, started_at: Elapsed, stopwatch: Stopwatch)
 }
 
 // One attempt at a step. A program doesn't compile if it could drop one, or end one twice.
-//
-// The operator's code is written outside `run`'s `with`, so it can't reach the Journal. These
-// functions were written inside, and can.
-pub unique type Attempt {
-  read_record: later nonblocking fn() -> AttemptRecord,
-  read_status: later nonblocking fn() -> Status,
-  has_unfinished_checks: later nonblocking fn() -> Bool,
-  end: later nonblocking fn(Ending) -> Bool,
-  fail_lost_checks: later nonblocking fn(),
-  supervisor: Supervisor,
-} must finish
+pub unique type Attempt { handle: Handle } must finish
 
 // If a step can't be completed, its attempt comes back, and still has to be ended.
 pub type Completion = completed | refused(Attempt)
 
 // A copy of the attempt's record, as it stands now.
-pub fn Attempt.record(self) -> AttemptRecord {
-  @fail_lost_checks()
-  @read_record()
-}
+pub fn Attempt.record(self) -> AttemptRecord { @handle.up_to_date().record() }
 
 // `pending` means that the wait's time ran out, and `canceled` that its task was canceled or is
 // past its deadline, so that waiting again won't help.
@@ -214,41 +195,36 @@ pub type Verdict = passed | failed | pending | canceled
 // Waits until every check has passed, or the action or a check has failed. However this ends, the
 // checks go on until the attempt does, or until 5 s after the runbook is canceled.
 pub fn Attempt.wait(self, timeout: Duration = forever) -> Verdict uses tasks {
-  @wait_until(timeout, () => @read_status() is not :pending)
+  @wait_until(timeout, controls => controls.status() is not :pending)
 }
 
 // Like `wait`, but it doesn't end at a failure while other checks have still to finish.
 pub fn Attempt.wait_for_all(self, timeout: Duration = forever) -> Verdict uses tasks {
-  @wait_until(timeout, () => not @has_unfinished_checks())
+  @wait_until(timeout, controls => not controls.has_unfinished_checks())
 }
 
-fn Attempt.wait_until(self, timeout: Duration, is_over: nonblocking fn() -> Bool) -> Verdict {
+fn Attempt.wait_until(
+  self,
+  timeout: Duration,
+  is_over: nonblocking fn(Controls) -> Bool,
+) -> Verdict {
   // The wait below may end at once, and a loop around this mustn't starve the checks.
   give_way()
 
-  has_ended = @supervisor.wait_until(timeout, () => {
-    @fail_lost_checks()
-    is_over()
-  })
-
-  if not has_ended {
-    return if tasks.is_canceled() { :canceled } else { :pending }
+  match @handle.wait_until(timeout, is_over) {
+    some(status) => if status is :passed { :passed } else { :failed }
+    none => if tasks.is_canceled() { :canceled } else { :pending }
   }
-
-  if @read_status() is :passed { :passed } else { :failed }
 }
 
 // Asks the checks to look again, and doesn't wait. Each one that had failed is running from now on,
 // needs all of its passes afresh, and is tried as soon as its delay and its pause allow. The others
 // go on as they were. From 5 s after the runbook is canceled, this does nothing.
-pub fn Attempt.look_again(self) uses tasks {
-  @fail_lost_checks()
-  @supervisor.wake_restarter()
-}
+pub fn Attempt.look_again(self) uses tasks { @handle.up_to_date().supervisor.wake_restarter() }
 
 // Completes the step, if its action succeeded and every check has passed. It doesn't wait.
 pub fn Attempt.complete(take self) -> Completion uses tasks {
-  if not @end(:completed) { return :refused(self) }
+  if not @handle.complete() { return :refused(self) }
   @release()
   :completed
 }
@@ -263,12 +239,11 @@ pub fn Attempt.skip(take self, take reason: Reason) uses tasks { @give_up(:skipp
 pub fn Attempt.abort(take self) uses tasks { @give_up(:aborted) }
 
 fn Attempt.give_up(take self, ending: Ending) {
-  @fail_lost_checks()
-  if not @end(ending) { panic("only completing an attempt can be refused") }
+  if not @handle.up_to_date().end(ending) { panic("only completing an attempt can be refused") }
   @release()
 }
 
 fn Attempt.release(take self) {
-  Attempt { supervisor, .. } = take self
-  supervisor.cancel_checks()
+  Attempt { handle } = take self
+  handle.cancel_checks()
 }

@@ -83,7 +83,7 @@ refuses function-stored operator 'kept.push(attempt)' \
 
 # Its private parts would let an operator get around all of that.
 refuses not-yours operator 'verifiers.Attempt { .. } = take attempt'
-refuses private-field operator '_ = attempt.end(:retried); attempt.abort()'
+refuses private-field operator '_ = attempt.handle.complete(); attempt.abort()'
 refuses not-public operator 'attempt.release()'
 
 add='add("port", after: 0s, () => :failed("refused"))'

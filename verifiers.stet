@@ -2,14 +2,18 @@
 //
 // `run` performs a step's action, starts the clock on its checks, and hands the attempt to an
 // operator, who has to complete it, retry it, skip it or abort the runbook.
+//
+// This file is what callers use. AGENTS.md says what each of the others does.
 
 pub module
+
+part actions
 
 import runs
 import tasks
 import ./handle { Controls, Handle }
 import ./journal { Journal, Stopwatch }
-import ./ledger { CheckId, Ledger, Registered }
+import ./ledger { Ledger, Registered }
 import ./records
 import ./supervisor { CheckTasks, Supervisor, TaskTable }
 import ./trying { Check }
@@ -44,11 +48,6 @@ pub data Step { name: Text, action: later fn(edit Checks) -> Outcome }
 //
 // `remember` adds a check to the Registrations. An action's code can't reach that port itself.
 pub unique type Checks { list: List<Check>, remember: later nonblocking fn(Registered) }
-
-// No other code asks to start a try, runs it, or says what its result was.
-claim never uses Journal.start_try except [Check.try_if_allowed]
-claim never uses Check.call_probe except [Check.try_if_allowed]
-claim never uses Journal.finish_try except [Check.try_if_allowed]
 
 // Registers a check. It's first tried, in a task of its own, `after` this long from the action's
 // end, and passes once `passes` tries in a row have. Its tries are `pause` apart. A failed try is
@@ -85,18 +84,6 @@ pub fn Checks.add(
   @list.push(Check { registered, probe })
 }
 
-// The checks that the latest action has registered so far. A panic destroys its `Checks`, and
-// leaves this.
-shared port Registrations = RegisteredChecks { add, clear, checks }
-
-type RegisteredChecks { list: List<Registered> = [] }
-
-fn RegisteredChecks.add(edit self, take check: Registered) { @list.push(check) }
-
-fn RegisteredChecks.clear(edit self) { @list.clear() }
-
-fn RegisteredChecks.checks(self) -> List<Registered> { @list }
-
 // Runs the steps in order, and calls `operate` with each attempt once its action has ended. If
 // the task is canceled, the operator still ends the open attempt, and no other one starts.
 //
@@ -119,64 +106,6 @@ pub fn run(steps: scope fn() -> List<Step>, operate: scope fn(take Attempt)) -> 
 
     Journal.take_report(names, started_at)
   }
-}
-
-// Lets other tasks run, since a cancel can't arrive until they do, and the caller's code may never
-// wait. The first sleep lets a signal or a timer wake its task, and the second lets that task run.
-fn give_way() {
-  for _ in 0..2 { _ = tasks.sleep(0s) }
-}
-
-fn begin_attempt(step: Step, stopwatch: Stopwatch) -> Attempt {
-  // However the action ends, the ledger hears of its attempt.
-  claim Journal.open_attempt returned _ or open_if_action_panicked returned _
-
-  // No attempt can empty the ledger.
-  claim never uses Journal.take_report
-
-  supervisor = Supervisor.new(stopwatch)
-  Registrations.clear()
-  started_at = stopwatch.elapsed()
-
-  // A check's function can't leave an isolated call, so its task is started from inside.
-  tasks.isolated(() => {
-    var checks = Checks { list: [], remember: check => Registrations.add(check) }
-    outcome = perform(step, edit checks)
-    action = ActionRecord { started_at, ended_at: stopwatch.elapsed(), outcome }
-    registered = checks.list.map(check => check.registered)
-    supervisor.start_checks(checks.list, Journal.open_attempt(step.name, action, registered))
-  }) catch tasks.StopReport(_) {
-    // Either the action panicked, or starting its checks did, as when memory runs out.
-    open_if_action_panicked(step.name, started_at, stopwatch)
-    supervisor.fail_unfinished_checks()
-  }
-
-  Attempt { handle: Handle.new(supervisor, stopwatch) }
-}
-
-// An action whose waits were canceled may say `:ok` with its work half done.
-fn perform(step: Step, edit checks: Checks) -> Outcome {
-  match tasks.within(forever, () => step.action(edit checks)) {
-    :whole(outcome) => outcome
-    :cut_short(:ok) => :failed("it was canceled")
-    :cut_short(failure) => failure
-  }
-}
-
-fn open_if_action_panicked(step: Str, started_at: Elapsed, stopwatch: Stopwatch) {
-  // The operator always has an attempt to end. One that's opened here has a failed action, so the
-  // ledger never lets it be completed, or lets a check of it run.
-  claim last Journal.open_id() returned open and (Journal.open_attempt called) == (open is none)
-  claim before Journal.open_attempt(_, action, _) { action.outcome == :failed("it panicked") }
-
-  if Journal.open_id() is not none { return }
-  action = ActionRecord {
-    started_at,
-    ended_at: stopwatch.elapsed(),
-    outcome: :failed("it panicked"),
-  }
-
-  _ = Journal.open_attempt(step, action, Registrations.checks())
 }
 
 // One attempt at a step. A program doesn't compile if it could drop one, or end one twice.
@@ -247,3 +176,14 @@ fn Attempt.release(take self) {
   Attempt { handle } = take self
   handle.cancel_checks()
 }
+
+// Lets other tasks run, since a cancel can't arrive until they do, and the caller's code may never
+// wait. The first sleep lets a signal or a timer wake its task, and the second lets that task run.
+fn give_way() {
+  for _ in 0..2 { _ = tasks.sleep(0s) }
+}
+
+// No other code that a caller can reach asks to start a try, runs it, or says what its result was.
+claim never uses Journal.start_try except [Check.try_if_allowed]
+claim never uses Check.call_probe except [Check.try_if_allowed]
+claim never uses Journal.finish_try except [Check.try_if_allowed]

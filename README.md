@@ -1,15 +1,43 @@
 # verifiers
 
-A Stet package for runbooks: ordered steps such as draining a node or restarting a service. Each
-step's action registers checks, each with its own settling delay. A step completes only when they
-have all passed. Otherwise the operator retries it, skips it with a reason, or aborts. The result is
-a report of every attempt and every check.
+This is a Stet package for running a runbook, which is a list of steps such as draining a node,
+restarting a service and switching traffic. Use it when a step shouldn't count as done until you've
+seen that it took effect: the queue is empty, the port answers, or the replica has caught up.
 
-## Using it
+Each *step* has an *action*, which does the work and registers *checks*. Each check waits out its
+own settling delay, and then looks at the system. One go at a step is an *attempt*, and one call of
+a check is a *try*. You supply the *operator*, a function that decides how each attempt ends. It can
+complete the step only if the action succeeded and all of its checks have passed. Otherwise it
+retries the step, skips it with a reason, or aborts the runbook. The result is a report of every
+attempt and every check.
 
-Add the package to your program with `stet add DIR ops/verifiers`, where DIR is this folder, and
-put `may use Clock, tasks` below its entry in your package.stet. If your program has limits there,
-this example also needs `may edit maintenance`.
+## A first runbook
+
+Start in an empty folder. Make a program there, and add this package to it. In place of
+`../verifiers`, give the folder that this README is in.
+
+```sh
+stet new . tool empty
+stet add ../verifiers ops/verifiers
+```
+
+Add the two marked lines to package.stet, and leave the others as they are. The first lets this
+example write its file, and the second lets the package read the clock and run tasks.
+
+```
+stet 55 sha384:…
+
+// All that this program may access. If its code needs more, stet check says what to add.
+limits src/main.stet
+  may run nothing
+  may edit maintenance  // Add this line.
+
+package ops/verifiers sha384:…
+  may use Clock, tasks  // Add this line.
+```
+
+Replace src/main.stet with this program. Its one step sets a flag in a file, and checks 2 s later
+that the flag is still set.
 
 ```stet
 import io
@@ -44,9 +72,33 @@ fn main() -> u8 {
 }
 ```
 
+Then run it.
+
+```sh
+stet run
+```
+
+It prints this report, with your own date. The times count from the runbook's start, and may differ
+by a few milliseconds.
+
+```
+Runbook started at 2027-01-07T20:20:56.235006Z
+start maintenance, attempt 1: completed at 2.005s
+  action: ran from 0.000s to 0.004s, succeeded
+  check the flag is still set: due at 2.004s, ran from 2.005s to 2.005s, passed
+Runbook completed
+```
+
+A `Report` is also plain data, whose fields are in records.stet. demo/main.stet is a longer example,
+with a hung check, retries and a skip. To see it, run `stet run demo/main.stet` in this package's
+folder.
+
+## What an operator can do
+
 For each attempt, `run` calls the step's action, starts the clock on its checks, and calls your
-operator. The checks run in the background, side by side, while the operator waits or asks a person.
-A check may be a closure, and may use ports and wait.
+operator. The checks run in the background while the operator waits or asks a person, and none waits
+for another to finish. A check may be a closure, and may use ports and wait. The operator has to end
+the attempt in one of the last four ways here.
 
 | On an `Attempt` | What it does |
 |-|-|
@@ -67,9 +119,8 @@ An action or a check that panics has failed, with "it panicked", and the runbook
 panic's message and place go to standard error, for up to 20 panics a second (see Limits). The
 checks that a failed action had registered are reported as `never_ran`.
 
-A `Report` is plain data (records.stet), and prints as text. Its times are measured from the
-runbook's start. demo/main.stet is a longer example, with a hung check, retries and a skip. To build
-it, run `stet build demo/main.stet -o tmp/demo`.
+A check is *stopped* if your code calls Stet's `runs.stop_all()`, or if it's still unfinished 5 s
+after the runbook is canceled. It has then failed.
 
 ## A check that keeps trying
 

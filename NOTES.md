@@ -42,7 +42,6 @@ Rules 3, 4 and 6 can't cover a panic that ends the whole program (README.md, Lim
 - `Delay.of` and its like return none for a value that would make `checks.add` panic.
 - A caller's `claim never panics` or `claim terminates` can't be proved across `checks.add`.
 - A try that's due by the window's close is made even if it then starts late.
-- Tasks take turns, so an action, check or operator that computes or blocks holds up the others.
 
 ### Cancels and stops
 - If the task that called `run` is canceled, the operator still ends the open attempt, and no other

@@ -203,10 +203,36 @@ was asked again, and `earlier_tries` is how many tries it had the last time.
 
 ## Limits
 
-- A panic in your operator, or in the function that lists the steps, is your own, as in any call.
-  Nothing more starts, and there's no report.
-- A panic in a shared value's `edit` method or in an `atomic` block ends any Stet program, even from
-  an action or a check, and so there's no report.
+Those that you're likeliest to meet come first.
+
+- **Checks take turns, so one that computes or blocks can make another time out.** Until it waits or
+  returns, it holds up the other checks and the operator, and their time limits go on running. If a
+  check computes for 300 ms while another, whose limit is 200 ms, is in a sleep of 100 ms, that one
+  fails with "it timed out". An operator that computes or blocks holds up the checks in the same way.
+- **A time limit only ends a try's waits.** A try that computes or blocks runs to its end. One that
+  goes on trying to wait for 5 s past its time limit is ended and reported as having panicked, and
+  its check fails at once, whatever is left of its window.
+- **A panic in your operator loses the report.** So does one in the function that lists the steps.
+  The panic is your own, as in any call, and nothing more starts.
+- **Checks get at most 5 s past a cancel or a deadline, whatever you do inside the runbook to hold
+  it off.** Stet sets this limit on an added package's background work, which includes any
+  `runs.start` inside the runbook. Actions and the operator don't have it.
+  - A try's `tasks.uncanceled` work is cut off 5 s after its attempt ends, its time limit or a
+    deadline of its own passes, it's stopped or the runbook is canceled. Only the result of its
+    wait says so. If work such as removing a test record may take longer, leave it to the operator,
+    or do it after `run` returns.
+  - 5 s after the runbook is canceled, each unfinished check is stopped, and fails with "it was
+    stopped" unless its try gives another failure. From then on no try starts, and `look_again`
+    does nothing. For checks to outlast a cancel, put `tasks.uncanceled` around the whole call of
+    `run`. The runbook then never hears of the cancel, so it's up to your operator to abort.
+- **An action that goes on trying to wait for 5 s after a cancel is ended,** and reported as having
+  panicked. Put an action's work that has to finish inside one `tasks.uncanceled`.
+- **A cancel may come one attempt late if your actions compute and never wait.** That can happen
+  when it's relayed, as when one task hears a signal and wakes another. Have the signal cancel the
+  runbook directly, as `sockets.until_signal` does, and no further attempt starts.
+- **Work that an action or a check starts with `runs.start` is no part of it.** That work outlasts
+  the attempt, and `run` waits for it. Once it has first waited, its panic fails neither the action
+  nor the check. Use `tasks.all` or `tasks.map` for work that should count.
 - **Stet logs at most 20 panics a second,** for the whole program, and doesn't say that it has left
   any out. The report still has each as "it panicked". The package has no access to the log, so it
   can't add them. To be sure of a message, run the action's or check's work in this, which puts it
@@ -226,35 +252,19 @@ was asked again, and `earlier_tries` is how many tries it had the last time.
 
   The panic is then an ordinary failure, so a check with a window tries again. An action has to call
   `checks.add` outside `work`.
-- An action that goes on trying to wait for 5 s after a cancel is ended, and reported as having
-  panicked. Put an action's work that has to finish inside one `tasks.uncanceled`.
-- So is a try that goes on trying to wait for 5 s past its time limit, and its check then fails at
-  once. A time limit only ends waits, so a try that computes or blocks runs to its end.
-- **Checks get at most 5 s past a cancel or a deadline, whatever you do inside the runbook to hold
-  it off.** Stet sets this limit on an added package's background work, which includes any
-  `runs.start` inside the runbook. Actions and the operator don't have it.
-  - A try's `tasks.uncanceled` work is cut off 5 s after its attempt ends, its time limit or a
-    deadline of its own passes, it's stopped or the runbook is canceled. Only the result of its
-    wait says so. If work such as removing a test record may take longer, leave it to the operator,
-    or do it after `run` returns.
-  - 5 s after the runbook is canceled, each unfinished check is stopped, and fails with "it was
-    stopped" unless its try gives another failure. From then on no try starts, and `look_again`
-    does nothing. For checks to outlast a cancel, put `tasks.uncanceled` around the whole call of
-    `run`. The runbook then never hears of the cancel, so it's up to your operator to abort.
-- Every try is kept, so a long window with a short pause takes memory: about 75 MB for a million
-  tries with short failures. If memory runs out, the check is reported as having panicked, and your
-  operator's wait ends. Making the report copies no try, but `record()` copies them all.
-- A full memory can still cost you the report if it ends your operator. Stet doesn't do that to
-  `main`, but may if you call `run` inside `tasks.isolated`, a worker or a request. Your own
-  `runs.stop_all()` may panic then too.
-- `checks.add` records the check at once, so that a panic can't lose it. It needs no port, but can't
-  be called in a `pure`, `readonly` or stored function, or in an `atomic` block.
-- Work that an action or a check starts with `runs.start` is no part of it. It outlasts the attempt,
-  and `run` waits for it. Once it has first waited, its panic fails neither. Use `tasks.all` or
-  `tasks.map` for work that should count.
-- If your actions compute and never wait, have a signal cancel the runbook directly, as
-  `sockets.until_signal` does. That stops it before the next attempt. A cancel that's relayed, as
-  when one task hears the signal and wakes another, may come too late to stop that attempt.
+- **`checks.add` can't be called in a `pure`, `readonly` or stored function, or in an `atomic`
+  block.** It needs no port, but it records the check at once, so that a panic can't lose it.
+- **A panic in a shared value's `edit` method or in an `atomic` block ends the whole program,** as
+  it does in any Stet program. That's so even in an action or a check, and there's then no report.
+- **Every try is kept, so a long window with a short pause takes memory.** A million tries with
+  short failures take about 75 MB. If memory runs out, the check is reported as having panicked, and
+  your operator's wait ends. Making the report copies no try, but `record()` copies them all.
+- **Tries that fill memory can fail later steps too,** since they're kept after their attempt ends.
+  Retrying or skipping the step frees none of them. A later check may then be reported as having
+  panicked, and so may an action that has already done some of its work.
+- **A full memory costs you the report if it ends your operator.** Stet doesn't do that to `main`,
+  but may if you call `run` inside `tasks.isolated`, a worker or a request. Your own
+  `runs.stop_all()` may also panic when memory is full.
 
 ## What's proved
 

@@ -208,7 +208,8 @@ Those that you're likeliest to meet come first.
 - **Checks take turns, so one that computes or blocks can make another time out.** Until it waits or
   returns, it holds up the other checks and the operator, and their time limits go on running. If a
   check computes for 300 ms while another, whose limit is 200 ms, is in a sleep of 100 ms, that one
-  fails with "it timed out". An operator that computes or blocks holds up the checks in the same way.
+  fails with "it timed out". An operator that computes or blocks holds up the checks in the same
+  way.
 - **A time limit only ends a try's waits.** A try that computes or blocks runs to its end. One that
   goes on trying to wait for 5 s past its time limit is ended and reported as having panicked, and
   its check fails at once, whatever is left of its window.
@@ -268,63 +269,70 @@ Those that you're likeliest to meet come first.
 
 ## What's proved
 
-The ledger (ledger.stet) decides what may happen, and keeps the record. It's told the time, the
-steps and each result. Whatever it's told, and in whatever order:
+The proofs cover what the package allows and what it records, given the steps, times and results
+that reach it, in any order. Most of the work of getting those to it is only tested, as listed
+below.
 
-- A check's earliest time is its action's end plus its delay, and never before that end.
-- A try is allowed to start exactly when its action succeeded, its attempt is still open, its check
-  is waiting or running, the delay has passed, and any try before it finished at least a pause ago.
-- A check has passed only if its last tries, as many as it needs, all passed in that attempt, each
-  inside its time limit. Tries from before it last failed and was asked again don't count. It passes
-  as soon as it has enough.
-- Unless it panics or is stopped, a try that finishes at its time limit or later has failed with "it
-  timed out", and one that's in time has the outcome that it gave. If that's a failure, the check
-  goes on exactly when the next try would be due by the window's close, and otherwise fails with it.
-- Every try that's allowed to start is recorded, and stays in its attempt's record. One that has
-  finished never changes, and a check's record never has two under way.
-- Asking a check to look again changes it exactly when it has failed and its attempt is open. It's
-  then running, with the same tries, delay and window, and a task that's left from before the asking
-  can't start a try or give a result. Asking starts and ends no attempt, and does nothing if the
-  action failed.
+**Steps and attempts**
+
 - A step can be completed exactly when its action succeeded and every check of that attempt passed.
-- An attempt has failed exactly when its action or a check has. One that's pending always has a
-  check that's recorded as waiting or running, and the ledger can list exactly those.
-- Once an attempt has ended, no try of its checks is allowed, and their results change nothing.
-- An attempt that has ended has one ending, and its record never changes. Only making the report
-  takes it out of the ledger.
+- An attempt has failed exactly when its action or one of its checks has. One that's pending always
+  has a check that's waiting or running.
+- The operator only gets an attempt that's in the record, whether its action returned or panicked.
+  If the attempt had to be recorded after a panic, its action has failed with "it panicked".
 - Attempts follow the steps' order, and none follows an abort.
-- An attempt's end, and a check's or a try's start and finish, are recorded as the times that the
-  ledger was given. Every check that passed or failed has a finish, and no other does.
-- The report holds every ended attempt, and `not_reached` is just the steps that had none. Its
-  conclusion is the one that the attempts' endings call for, and is `completed` only if every step
-  has an attempt whose action succeeded and whose checks all passed.
+- An attempt that has ended has one ending, and its record never changes. No try of its checks is
+  allowed from then on, and a late result changes nothing.
 
-Of the code that feeds the ledger (verifiers.stet):
+**Checks and tries**
 
 - `checks.add` adds a check with its name, delay and options exactly, and keeps those that came
   before.
-- The operator gets an attempt only once the ledger has opened it, whether its action returned or
-  panicked. One that's opened after a panic has the failure "it panicked", so the ledger never lets
-  it be completed, or lets its checks run.
-- The task that restarts failed checks never calls an action, or opens or ends an attempt. That
+- A check's earliest time is its action's end plus its delay, and never before that end.
+- A try is allowed exactly when its action succeeded, its attempt is still open, its check is
+  waiting or running, the delay has passed, and any try before it finished at least a pause ago.
+- A try is made exactly when the package has asked and found it allowed, and once each time. It
+  asks with a time from the clock, and doesn't sleep or wait between the answer and the try's start.
+- Every try that's allowed is recorded, and stays in its attempt's record. One that has finished
+  never changes, and a check's record never has two under way.
+- A try that returns is judged by its own answer. A pass counts only if the try wasn't stopped, and
+  is timed to a reading of the clock from after it returned. A panic or a stop can only fail a
+  check.
+- Unless it panics or is stopped, a try that finishes at its time limit or later has failed with "it
+  timed out", and one that's in time has the outcome that it gave. If that's a failure, the check
+  goes on exactly when the next try would be due by the window's close, and otherwise fails with it.
+- A check has passed only if its last tries, as many as it needs, all passed in that attempt, each
+  inside its time limit. Tries from before it last failed and was asked again don't count. It passes
+  as soon as it has enough.
+- When the package looks for checks that have lost their tasks, it fails one only after finding
+  that it has no task. That this finding is right is only tested.
+
+**Asking the checks to look again**
+
+- A request that reaches a check changes it exactly when it has failed and its attempt is open. It's
+  then running, with the same tries, delay and window, and nothing that's left from before the
+  request can start a try or give a result. If the action failed, the request changes nothing.
+- Restarting the failed checks never calls an action, or starts or ends an attempt. That the rest of
   `look_again` doesn't either is only tested.
-- The operator's task fails a check as lost only after it's told that the check has no task. That
-  it's told the truth is only tested.
-- A try runs exactly when the ledger allows it, and once each time. The ledger is asked with a time
-  from the clock, and the package doesn't sleep or wait for a task between the answer and the try's
-  start.
-- The ledger hears a try's own answer, with a time that was read from the clock afterward. It hears
-  each failure, and hears a pass exactly when the try wasn't stopped. A panic or a stop is recorded
-  by other code, which can only fail a check.
+
+**The report**
+
+- The report holds every attempt that ended, as it was, and `not_reached` is just the steps that had
+  none.
+- Its conclusion is the one that the attempts' endings call for. It's `completed` only if every step
+  has an attempt whose action succeeded and whose checks all passed.
+- An attempt's end, and a check's or a try's start and finish, are recorded as the times that came
+  with them. Every check that passed or failed has a finish, and no other does.
 
 The proofs stop short in these ways:
 
 - They don't say that anything ever happens: that a check is tried, that its result gets recorded if
   memory runs out, or that an operator's wait ends.
-- The last two rules leave out two small functions, which are only tested. `Check.call_probe` calls your
-  function under its time limit and passes on its answer, and `was_stopped` asks the runtime whether
-  the try was stopped. Those rules also don't cover a check that runs a runbook of its own.
-- They assume that only one task uses the ledger at a time.
+- They take two things on trust, which are only tested. One is that a try calls your function under
+  its time limit and passes on its answer, and the other is telling whether a try was stopped.
+- What they say of making a try and judging its answer doesn't cover a check that runs a runbook of
+  its own.
+- They assume that only one task changes a runbook's record at a time.
 
 ## What's checked
 
@@ -337,31 +345,29 @@ blank reason are checked at run time, and panic.
 
 ## What's only tested
 
-- Timing the action, and passing its outcome and its checks, with their options, to the ledger.
-- That the action and its tries are timed from the same start, which a delay needs in order to hold
-  on the real clock.
-- Giving the ledger all of the runbook's steps, from which it works out the report's conclusion and
-  `not_reached`.
-- Running the step that the ledger names next, and ending an attempt as the operator asked.
-- That what runs for a check is the function that was registered, called once for each try.
-- Starting each try once it's due, and canceling it at its time limit or when its attempt ends.
-- Failing a check that panics, is stopped or loses its task to a full memory, and going on with the
-  runbook.
-- That the report is made once, at the end, and copies no try.
-- That `look_again` doesn't wait, reaches every check, even after a stop, and gets each failed one
-  tried again, and that no call of a check's function overlaps another.
-- Waking an operator that waits, and what `wait` and `wait_for_all` return.
-- What a canceled runbook does, and that a direct cancel arrives even if your code never waits.
-- That an attempt which stays open after a cancel takes no more memory or work as it waits.
-- That an action's panic ends nothing but the action, and that its record has the right times and
-  checks.
-- What a panic in the operator or the list of steps does, and a runbook that's run inside another.
-- The report's text.
+- An action's times, its outcome and its checks, with their options, reach its attempt's record.
+- An action and its tries are timed from the same start, which a delay needs in order to hold on the
+  real clock.
+- The step that runs is the one that's next, and an attempt ends as the operator asked.
+- Each try calls the function that was registered, once. It starts when it's due, and is canceled at
+  its time limit or when its attempt ends.
+- A check fails if it panics, is stopped or loses its task to a full memory, and the runbook goes
+  on.
+- An action's panic ends nothing but the action, and its record has the right times and checks.
+- An operator that waits is woken, and `wait` and `wait_for_all` return the right verdict.
+- `look_again` doesn't wait, reaches every check, even after a stop, and gets each failed one tried
+  again. No call of a check's function overlaps another.
+- A canceled runbook starts no further attempt, and a direct cancel arrives even if your code never
+  waits. An attempt that stays open after a cancel takes no more memory or work as it waits.
+- A panic in the operator or in the list of steps is the caller's, and a runbook that's run inside
+  another has a record of its own.
+- The report is made once, at the end, from all of the runbook's steps, and copies no try. Its text
+  says what its data does.
 
 Generated runbooks and operators run under many orders of tasks, and each state, try, time, verdict
-and conclusion is compared with what the actions and checks saw (tests/rules.tests). test/large.stet
-runs 20,000 steps, 20,000 checks, 20,000 tries and 20,000 requests to look again on the real clock.
-test/panic.sh has an action panic there, and test/time_limits.stet has tries run out of time.
+and conclusion is compared with what the actions and checks saw (tests/rules.tests). The scripts in
+test/ use the real clock. They run the first example above, 20,000 each of steps, checks, tries and
+requests to look again, an action that panics, and tries that run out of time.
 
 The 5 s limit on checks only applies once the package is added, so test/added.sh adds it to the
 program in test/added/, and tests cancels, a full memory and many panics there. slow/memory.sh fills
